@@ -1,0 +1,1 @@
+# files: legacy/saved_filters.py

@@ -1,0 +1,23 @@
+// Calls legacy/saved_filters.py, through the glue in old_module.py.
+import glue
+import ./tickets { Field, Ticket, Value }
+
+// A term as the old module takes it, such as ("priority", ">=", [3]).
+pub data OldTerm { field: Text, operator: Text, values: List<Value> }
+
+pub port OldModule {
+  // The old writer. Only tests call it, to compare its bytes with the new writer's.
+  write(rows: [List<OldTerm>]) readonly -> List<u8> fails glue.LibraryError
+
+  // The old reader: loads a stored filter, and says of each ticket whether it matches.
+  matches(stored: [u8], tickets: [Map<Text, Value>]) readonly -> List<Bool> fails glue.LibraryError
+}
+
+pub fn old_ticket(ticket: Ticket) -> Map<Text, Value> {
+  var values = Map<Text, Value>()
+  for field in Field.all {
+    if ticket.value(field) is some(value) { values[field.name] = value }
+  }
+
+  values
+}

@@ -1,0 +1,44 @@
+// The only shape that the old format holds: a few rows, of which a ticket has to meet one in full.
+import ./conditions { Condition, Term, selected }
+import ./tickets { Ticket }
+
+pub const max_rows = 8  // This is the old module's limit.
+
+pub type Row = List<Term>
+
+pub spec fn meets(row: [Term], ticket: Ticket) -> Bool {
+  every term in row { term.selects(ticket) }
+}
+
+pub spec fn meets_any(rows: [Row], ticket: Ticket) -> Bool {
+  any row in rows { meets(row, ticket) }
+}
+
+// Returns the rows of a condition that's already flat, with every term as and where it was written.
+// It's flat if it has no `not`, and no `or` inside an `and`.
+pub fn as_written(condition: Condition) -> List<Row>? {
+  claim if result is some(rows) {
+    every ticket: Ticket { meets_any(rows, ticket) == selected(condition, ticket) }
+  }
+
+  :any(parts) = condition else return [try row_as_written(condition)]
+  var rows = List<Row>()
+  for part in parts { rows.append(try as_written(part)) }
+  rows
+}
+
+fn row_as_written(condition: Condition) -> Row? {
+  claim if result is some(row) {
+    every ticket: Ticket { meets(row, ticket) == selected(condition, ticket) }
+  }
+
+  match condition {
+    :term(term) => [term]
+    :all(parts) => {
+      var row = List<Term>()
+      for part in parts { row.append(try row_as_written(part)) }
+      row
+    }
+    :any(_) | :negated(_) => none
+  }
+}
