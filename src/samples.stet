@@ -1,0 +1,62 @@
+// Sample tickets: reading them, and trying a stored filter on them through the old reader.
+import csv
+import ./conditions { Condition }
+import ./old_module { OldModule, old_ticket }
+import ./tickets { Field, Ticket, Value }
+
+pub data Sample { id: Text, ticket: Ticket }
+pub data BadSamples { line: Int, message: Text }
+
+// Reads CSV that has a column for the id and for each field, where an empty cell is a blank. Other
+// columns are ignored, but none may be missing, or a misspelled one would pass for all blanks.
+pub fn parse(text: Str) -> List<Sample> {
+  var reader = csv.named_reader(text, ',')
+  id_column = column(reader.names, "id")
+  columns = Field.all.map(field => (field, column(reader.names, field.name)))
+
+  var samples = List<Sample>()
+  while reader.next() {
+    var ticket = Ticket.blank()
+    for (field, at) in columns {
+      ticket = ticket.changed(field, parse_cell(field, reader.row[at], reader.line))
+    }
+
+    samples.push(Sample { id: reader.row[id_column], ticket })
+  }
+
+  samples
+}
+
+fn column(names: [Text], name: Str) -> Size {
+  names.find_where(each => each == name)
+    else fail BadSamples { line: 1, message: "there's no column named {name}" }
+}
+
+fn parse_cell(field: Field, cell: Str, line: Int) -> Value? {
+  if cell.is_empty() { return none }
+  match field.kind {
+    :text => :text(cell)
+    :number => :number(cell.to_int() else fail BadSamples {
+      line,
+      message: "{field.name} isn't a whole number that fits in 64 bits",
+    })
+  }
+}
+
+pub data Disagreement { ids: List<Text> }
+
+// Returns the ids of the samples that the stored filter matches. Fails unless the old reader loads
+// it, and matches just the samples that the condition selects.
+pub fn compare(stored: [u8], condition: Condition, samples: [Sample]) -> List<Text> {
+  matches = OldModule.matches(stored, samples.map(sample => old_ticket(sample.ticket)))
+  if matches.size != samples.size { panic("the glue gives one answer for each ticket") }
+
+  var matched = List<Text>(), disputed = List<Text>()
+  for at, sample in samples {
+    if matches[at] { matched.push(sample.id) }
+    if matches[at] != condition.selects(sample.ticket) { disputed.push(sample.id) }
+  }
+
+  if not disputed.is_empty() { fail Disagreement { ids: disputed } }
+  matched
+}
