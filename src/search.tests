@@ -1,0 +1,31 @@
+import random
+import ./small_world { all_tickets, random_condition }
+import ./syntax { parse }
+
+fn is_possible(text: Str) -> Bool { find_ticket(parse(text)) is not none }
+
+test "a ticket is found just when there is one" (seed: u64) {
+  var rng = random.new(seed)
+  condition = Condition.all([random_condition(edit rng, 3), random_condition(edit rng, 3)])
+  match find_ticket(condition) {
+    some(ticket) => expect condition.selects(ticket)
+    none => expect not all_tickets().any(ticket => condition.selects(ticket))
+  }
+}
+
+test "numbers are whole, and end where 64 bits do" {
+  expect not is_possible("replies > 3 and replies < 4")
+  expect is_possible("replies > 3 and replies < 5")
+  expect not is_possible("replies > 3 and replies < 5 and replies != 4")
+  expect not is_possible("replies > 9223372036854775807 or replies < -9223372036854775808")
+  expect is_possible("replies > 9223372036854775806 and priority < -9223372036854775807")
+}
+
+test "there's always a text that the condition doesn't name" {
+  expect is_possible(`queue not in ("?", "??", "???")`)
+}
+
+test "a comparison and its opposite leave out a blank" {
+  expect not is_within(parse("true"), parse("replies < 3 or replies >= 3"))
+  expect is_within(parse("true"), parse("replies < 3 or replies >= 3 or replies is blank"))
+}
