@@ -1,0 +1,50 @@
+import random
+import ./small_world { all_tickets, random_condition }
+import ./syntax { parse }
+import ./tickets { Ticket }
+import ./writer { stored_form }
+
+// Returns the stored row for the least that one row can allow of a condition on a single field.
+fn tightest(field: Field, text: Str) -> Text {
+  condition = parse(text)
+  axis = Axis(condition, field)
+  choice = axis.choose(value => condition.selects(Ticket.blank().changed(field, value)))
+  stored_form([axis.terms(axis.rounded_up(choice))]).lines()[1]
+}
+
+test "ranges that overlap or touch become one" {
+  expect tightest(:replies, "replies > 1 and replies > 4 and replies < 9")
+    == "replies:ge:5;replies:le:8"
+  expect tightest(:replies, "replies >= 1 and replies <= 4 or replies >= 5") == "replies:ge:1"
+  expect tightest(:replies, "replies in (3, 1, 2)") == "replies:ge:1;replies:le:3"
+  expect tightest(:replies, "replies >= 3 and replies <= 3") == "replies:eq:3"
+  expect tightest(:replies, "replies < 3 or replies >= 3") == "replies:set"
+}
+
+test "single values are listed, or left out of a range" {
+  expect tightest(:replies, "replies = 9 or replies = 1") == "replies:in:1,9"
+  expect tightest(:replies, "replies > 0 and (replies < 3 or replies > 3)")
+    == "replies:ge:1;replies:ne:3"
+  expect tightest(:queue, `queue = "b" or queue = "a"`) == "queue:in:a,b"
+  expect tightest(:queue, `queue not in ("a", "b", "c") or queue = "b"`) == "queue:nin:a,c"
+}
+
+test "what one row can't express is rounded up" {
+  expect tightest(:replies, "replies = 0 or replies >= 9") == "replies:ge:0"
+  expect tightest(:replies, "replies is blank") == "replies:blank"
+  expect tightest(:replies, "replies is blank or replies = 1") == "*"
+}
+
+test "the terms allow just the chosen spans" (seed: u64) {
+  var rng = random.new(seed)
+  field = if rng.below(2) == 0 { Field.status } else { Field.replies }
+  axis = Axis(random_condition(edit rng, 3), field)
+  var picked = List.filled_by(axis.spans.size, at => at != blank_at and rng.below(2) == 0)
+  picked[rng.below(picked.size)] = true
+
+  choice = axis.rounded_up(picked)
+  terms = axis.terms(choice)
+  expect axis.choose(value => terms.all(term => term.check.accepts(value))) == choice
+  expect axis.rounded_up(choice) == choice
+  for at, is_picked in picked { expect choice[at] or not is_picked }
+}
