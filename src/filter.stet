@@ -1,6 +1,8 @@
 // A filter that's fit to be stored.
 import ./conditions { Condition, selected }
-import ./rows { Row, as_written, max_rows, meets_any }
+import ./flatten { flatten }
+import ./rows { Row, any_row, as_written, max_rows, meets_any }
+import ./search { is_within }
 import ./tickets { Ticket }
 
 pub type Filter { pub readonly condition: Condition, pub readonly rows: List<Row> }
@@ -8,9 +10,19 @@ pub type Filter { pub readonly condition: Condition, pub readonly rows: List<Row
   claim every ticket: Ticket { meets_any(@rows, ticket) == selected(@condition, ticket) }
   claim @rows.size <= max_rows
 
-// Returns none if the condition doesn't fit.
+// Returns none if the condition needs too many rows.
 pub fn Filter.of(condition: Condition) -> Filter? {
-  rows = try as_written(condition)
+  if as_written(condition) is some(rows) and rows.size <= max_rows {
+    return Filter { condition, rows }
+  }
+
+  rows = flatten(condition)
   if rows.size > max_rows { return none }
+
+  flat = any_row(rows)
+  if not is_within(flat, condition) or not is_within(condition, flat) {
+    panic("flattening changed which tickets are selected")
+  }
+
   Filter { condition, rows }
 }

@@ -47,6 +47,13 @@ test "a flat filter is saved as it was written, even with needless terms and row
   })
 }
 
+test "a nested filter is flattened, and keeps its tickets with blank fields" with scenarios {
+  with_tool(`status in ("new", "open") and not (priority < 3 or queue = "billing")`, () => {
+    expect run_command(command).stdout
+      == "saved 4 rows\nthe old reader agrees, and matches 2 of 3 sample tickets: T2, T3\n"
+  })
+}
+
 test "a filter that selects nothing is saved with a warning" with scenarios {
   with_tool(
     "false",

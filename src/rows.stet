@@ -14,6 +14,13 @@ pub spec fn meets_any(rows: [Row], ticket: Ticket) -> Bool {
   any row in rows { meets(row, ticket) }
 }
 
+// Returns the condition that these rows stand for.
+pub fn any_row(rows: [Row]) -> Condition {
+  claim every ticket: Ticket { selected(result, ticket) == meets_any(rows, ticket) }
+
+  :any(rows.map(row => Condition.all(row.map(term => Condition.term(term)))))
+}
+
 // Returns the rows of a condition that's already flat, with every term as and where it was written.
 // It's flat if it has no `not`, and no `or` inside an `and`.
 pub fn as_written(condition: Condition) -> List<Row>? {
