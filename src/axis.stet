@@ -78,6 +78,33 @@ pub fn Axis.rounded_up(self, choice: Choice) -> Choice {
   List.filled_by(choice.size, at => choice[at] or (first < at < last and @spans[at].is_wide()))
 }
 
+// Returns a choice that one row can express, with this one and as much of `allowed` as it can add.
+pub fn Axis.widened(self, choice: Choice, allowed: Choice) -> Choice {
+  var widest = choice
+
+  // Wide spans go first, since a distant single value would keep a range from growing.
+  for is_wide in [true, false] {
+    for at, span in @spans {
+      if widest[at] or not allowed[at] or span.is_wide() != is_wide { continue }
+
+      var wider = copy widest
+      wider[at] = true
+      wider = @rounded_up(wider)
+      if is_part_of(wider, allowed) { widest = wider }
+    }
+  }
+
+  widest
+}
+
+fn is_part_of(choice: Choice, whole: Choice) -> Bool {
+  for at, is_chosen in choice {
+    if is_chosen and not whole[at] { return false }
+  }
+
+  true
+}
+
 fn Axis.has_wide_span(self, choice: Choice) -> Bool {
   for at, span in @spans {
     if choice[at] and span.is_wide() { return true }

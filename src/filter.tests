@@ -1,6 +1,6 @@
 import random
 import ./old_module { OldModule, old_ticket }
-import ./small_world { all_tickets, random_condition }
+import ./small_world { all_tickets, random_condition, random_term }
 import ./syntax { parse }
 import ./writer { stored_form }
 
@@ -35,6 +35,42 @@ test "a row is dropped if two others cover it between them" {
       or queue = "b" and assignee is not blank)
     """)
     == ["queue:eq:b;assignee:set", "status:eq:a;assignee:blank"]
+}
+
+fn joined(count: Size, word: Str, part: fn(Size) -> Text) -> Text {
+  List.filled_by(count, at => "({part(at)})").join(" {word} ")
+}
+
+test "rows that differ in one field are merged" {
+  expect stored_rows(
+    `status = "a" and (replies >= 1 and replies < 5 or replies > 4 and replies < 9)`
+  ) == ["status:eq:a;replies:ge:1;replies:le:8"]
+  expect stored_rows(`(queue = "a" or queue = "b") and (status = "c" or status = "d")`)
+    == ["status:in:c,d;queue:in:a,b"]
+  expect stored_rows(`queue = "a" and (replies < 3 or not replies < 3)`) == ["queue:eq:a"]
+}
+
+test "a term that another row makes needless is dropped" {
+  expect stored_rows(`queue is blank or not queue is blank and status = "a"`)
+    == ["queue:blank", "status:eq:a"]
+}
+
+test "a flat filter with too many rows is merged until it fits" {
+  ranges = joined(20, "or", at => "age_days >= {at * 7} and age_days < {at * 7 + 7}")
+  expect stored_rows(ranges) == ["age_days:ge:0;age_days:le:139"]
+}
+
+test "a filter that would multiply out to a trillion rows can still fit" {
+  expect stored_rows(joined(40, "and", at => "priority > {at} or replies > {at}"))
+    == ["priority:ge:40", "replies:ge:40"]
+}
+
+test "eight rows still fit among redundant ones, in any order" (seed: u64) {
+  var rng = random.new(seed)
+  var rows = List.filled_by(max_rows, _ => List.filled_by(3, _ => random_term(edit rng)))
+  for at in 0..max_rows { rows.push(rows[at] + [random_term(edit rng)]) }
+  rng.shuffle(edit rows)
+  expect Filter.of(any_row(rows)) is not none
 }
 
 test "the old reader selects just the condition's tickets, by rows that are all needed" (

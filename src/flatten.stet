@@ -56,6 +56,55 @@ fn Space.narrow(self, edit region: Region, part: Condition, outcome: Bool, ticke
   }
 }
 
+// Says whether the condition selects every ticket in the region.
+fn Space.allows(self, region: Region) -> Bool { is_within(any_row([@row(region)]), @condition) }
+
+// Returns the smallest region that includes both, if the condition allows it.
+fn Space.merged(self, left: Region, right: Region) -> Region? {
+  region = List.filled_by(@axes.size, at => {
+    @axes[at].rounded_up(List.filled_by(left[at].size, span => left[at][span] or right[at][span]))
+  })
+
+  if @allows(region) { region } else { none }
+}
+
+// Stretches a region along each axis as far as the condition allows, so that it may make other rows
+// redundant.
+fn Space.widened(self, region: Region) -> Region {
+  var widest = region
+  for at, axis in @axes {
+    choice = widest[at]
+    var slice = copy widest
+    allowed = List.filled_by(
+      choice.size,
+      span => choice[span] or {
+        slice[at] = List.filled_by(choice.size, other => other == span)
+        @allows(slice)
+      },
+    )
+
+    widest[at] = axis.widened(choice, allowed)
+  }
+
+  widest
+}
+
+// The rows so far. Each was widened from its core, which holds just the alternatives that were
+// merged into it. Merging uses the core, since widening one way can rule out another.
+type Cover { cores: List<Region> = [], rows: List<Row> = [] }
+
+fn Cover.add(edit self, space: Space, region: Region) {
+  for at in 0..@cores.size {
+    core = space.merged(@cores[at], region) else continue
+    @rows[at] = space.row(space.widened(core))
+    @cores[at] = core
+    return
+  }
+
+  @rows.push(space.row(space.widened(region)))
+  @cores.push(region)
+}
+
 // Drops each row whose tickets the other rows select between them.
 fn without_redundant(take rows: List<Row>) -> List<Row> {
   var kept = rows
@@ -69,10 +118,10 @@ fn without_redundant(take rows: List<Row>) -> List<Row> {
 
 pub fn flatten(condition: Condition) -> List<Row> {
   space = Space(condition)
-  var rows = List<Row>()
-  while find_ticket(:all([copy condition, :negated(any_row(rows))])) is some(missed) {
-    rows.push(space.row(space.alternative(missed)))
+  var cover = Cover {}
+  while find_ticket(:all([copy condition, :negated(any_row(cover.rows))])) is some(missed) {
+    cover.add(space, space.alternative(missed))
   }
 
-  without_redundant(rows)
+  without_redundant(cover.rows)
 }
