@@ -2,14 +2,29 @@
 import ./conditions { Check, Condition, selected }
 import ./tickets { Field, Ticket, Value }
 
+part proofs/search
+
+pub spec fn is_impossible(condition: Condition) -> Bool {
+  every ticket: Ticket { not selected(condition, ticket) }
+}
+
 // Returns a ticket that the condition selects, or none if there can't be one.
 pub fn find_ticket(condition: Condition) -> Ticket? {
+  claim (result is none) == is_impossible(condition)
+  claim if result is some(ticket) { selected(condition, ticket) }
+
   var dead_ends = Set<Condition>()
   search(condition, edit dead_ends)
 }
 
 // Says whether `outer` selects every ticket that `inner` does.
 pub fn is_within(inner: Condition, outer: Condition) -> Bool {
+  claim if result {
+    every ticket: Ticket {
+      if selected(inner, ticket) { selected(outer, ticket) }
+    }
+  }
+
   find_ticket(:all([inner, :negated(outer)])) is none
 }
 
@@ -17,14 +32,33 @@ pub fn is_within(inner: Condition, outer: Condition) -> Bool {
 // recurses only once for each field. Many values leave the same remainder, and `dead_ends` holds
 // those that are known to select nothing.
 fn search(condition: Condition, edit dead_ends: Set<Condition>) -> Ticket? {
+  proved require every known in dead_ends { is_impossible(known) }
+  claim every known in dead_ends { is_impossible(known) }
+  claim if result is some(ticket) { selected(condition, ticket) } else { is_impossible(condition) }
+
   field = first_field(condition) else {
     return if condition.selects(Ticket.blank()) { Ticket.blank() } else { none }
   }
 
   if dead_ends.has(condition) { return none }
-  for value in stand_ins(condition, field) {
+  values = stand_ins(condition, field)
+  for at, value in values {
+    invariant every known in dead_ends { is_impossible(known) }
+    invariant every tried in values[..at] {
+      every ticket: Ticket { not selected_with(condition, ticket, field, tried) }
+    }
+
     if search(assuming(condition, field, value), edit dead_ends) is some(ticket) {
-      return ticket.changed(field, value)
+      found = ticket.changed(field, value)
+      proof changing_a_field(condition, ticket, found, field)
+      return found
+    }
+  }
+
+  prove every ticket: Ticket { not selected(condition, ticket) } by {
+    if values.first_where(value => are_alike(named(condition, field), ticket.value(field), value))
+        is some(value) {
+      alike_values(condition, ticket, field, value)
     }
   }
 
@@ -33,6 +67,12 @@ fn search(condition: Condition, edit dead_ends: Set<Condition>) -> Ticket? {
 }
 
 fn first_field(condition: Condition) -> Field? {
+  claim if result is none {
+    every ticket: Ticket {
+      selected(condition, ticket) == selected(condition, Ticket.blank())
+    }
+  }
+
   match condition {
     :term(term) => term.field
     :negated(inner) => first_field(inner)
@@ -48,6 +88,10 @@ fn first_field(condition: Condition) -> Field? {
 
 // Returns what's left of the condition once the field is known to have this value.
 fn assuming(condition: Condition, field: Field, value: Value?) -> Condition {
+  claim every ticket: Ticket {
+    selected(result, ticket) == selected_with(condition, ticket, field, value)
+  }
+
   match condition {
     :term(term) => if term.field == field { settled(term.check.accepts(value)) } else { condition }
     :negated(inner) => {
@@ -62,8 +106,22 @@ fn assuming(condition: Condition, field: Field, value: Value?) -> Condition {
 // Returns what's left of a group's parts, without those that are now settled. Returns none if one
 // has the `decisive` outcome, which settles the whole group.
 fn open_parts(parts: [Condition], field: Field, value: Value?, decisive: Bool) -> List<Condition>? {
+  claim every ticket: Ticket {
+    (any inner in parts { selected_with(inner, ticket, field, value) == decisive })
+      == if result is some(open) {
+        any rest in open { selected(rest, ticket) == decisive }
+      } else {
+        true
+      }
+  }
+
   var open = List<Condition>()
-  for part in parts {
+  for at, part in parts {
+    invariant every ticket: Ticket {
+      (any inner in parts[..at] { selected_with(inner, ticket, field, value) == decisive })
+        == any rest in open { selected(rest, ticket) == decisive }
+    }
+
     rest = assuming(part, field, value)
     match outcome(rest) {
       some(holds) => if holds == decisive { return none }
@@ -92,18 +150,44 @@ fn outcome(condition: Condition) -> Bool? {
 // Numbers are in order, and each stands for all that come before the next. Each text stands for
 // itself, except the last, which stands for all that the condition doesn't name.
 pub fn stand_ins(condition: Condition, field: Field) -> List<Value?> {
-  named = named_values(condition, field)
-  values = match field.kind {
-    :number => number_stand_ins(named).map(number => Value.number(number))
-    :text => text_stand_ins(named).map(text => Value.text(text))
+  claim every value in result { fits(field, value) }
+  claim every value: Value? {
+    if fits(field, value) {
+      any other in result { are_alike(named(condition, field), value, other) }
+    }
   }
 
-  [none] + values.map(value => some(value))
+  compared = named_values(condition, field)
+  var values: List<Value?> = [none]
+  match field.kind {
+    :number => {
+      numbers = number_stand_ins(compared)
+      values += numbers.map(number => some(Value.number(number)))
+      prove every number in numbers { values.has(some(Value.number(number))) }
+      proof numbers_stand_in(compared, numbers, values)
+    }
+    :text => {
+      texts = text_stand_ins(compared)
+      values += texts.map(text => some(Value.text(text)))
+      prove every text in texts { values.has(some(Value.text(text))) }
+      proof texts_stand_in(compared, texts, values)
+    }
+  }
+
+  prove values[0] is none and are_alike(compared, none, values[0])
+  values
 }
 
-fn number_stand_ins(named: [Value]) -> List<Int> {
+fn number_stand_ins(compared: [Value]) -> List<Int> {
+  claim result.has(Int.min_value())
+  claim every value in compared {
+    if value is :number(number) {
+      result.has(number) and (number == Int.max_value() or result.has(number + 1))
+    }
+  }
+
   var numbers: List<Int> = [Int.min_value()]
-  for value in named {
+  for value in compared {
     :number(number) = value else continue
     numbers.push(number)
     if number < Int.max_value() { numbers.push(number + 1) }
@@ -114,9 +198,21 @@ fn number_stand_ins(named: [Value]) -> List<Int> {
   numbers
 }
 
-fn text_stand_ins(named: [Value]) -> List<Text> {
+fn text_stand_ins(compared: [Value]) -> List<Text> {
+  claim every text in result { not text.is_empty() }
+  claim every value in compared {
+    if value is :text(text) and not text.is_empty() { result.has(text) }
+  }
+
+  claim any text in result { not compared.has(:text(text)) }
+
   var texts = List<Text>(), longest = 0
-  for value in named {
+  for at, value in compared {
+    invariant longest >= 0 and every text in texts { not text.is_empty() }
+    invariant every seen in compared[..at] {
+      if seen is :text(text) and not text.is_empty() { texts.has(text) and text.size <= longest }
+    }
+
     if value is :text(text) and not text.is_empty() {
       texts.push(text)
       longest = max(longest, text.size)
@@ -125,12 +221,18 @@ fn text_stand_ins(named: [Value]) -> List<Text> {
 
   texts.sort()
   texts.dedup()
-  texts.push("?".repeat(longest + 1))
+  unnamed = "?".repeat(longest + 1)
+  prove unnamed.size > longest
+  prove not compared.has(:text(unnamed))
+  texts.push(unnamed)
+  prove not compared.has(:text(texts[texts.size - 1]))
   texts
 }
 
 // Returns the values that the condition compares the field with.
 fn named_values(condition: Condition, field: Field) -> List<Value> {
+  claim result == named(condition, field)
+
   match condition {
     :term(term) => if term.field == field { operands(term.check) } else { [] }
     :negated(inner) => named_values(inner, field)
