@@ -12,6 +12,13 @@ pub type Filter { pub readonly condition: Condition, pub readonly rows: List<Row
 
 // Returns none if the condition needs too many rows.
 pub fn Filter.of(condition: Condition) -> Filter? {
+  claim if result is some(filter) { filter.condition == condition }
+
+  // A flat filter that fits is neither refused nor rewritten.
+  claim if as_written(condition) returns some(rows) {
+    if rows.size <= max_rows { result is some(filter) and filter.rows == rows }
+  }
+
   if as_written(condition) is some(rows) and rows.size <= max_rows {
     return Filter { condition, rows }
   }

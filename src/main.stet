@@ -15,6 +15,23 @@ import ./samples { BadSamples, Disagreement, Sample }
 import ./syntax
 import ./writer
 
+// All that's ever saved is a whole Filter for the condition that was read, and only after the old
+// reader has agreed with that condition on those very bytes.
+claim before io.save(_, saved, _) {
+  any read_condition(_) returned condition {
+    (any Filter.of(given) returned some(filter) {
+      given == condition and any writer.stored_form(rows) returned stored {
+        rows == filter.rows and stored.bytes == saved
+      }
+    })
+      and any samples.compare(tried, against, _) returned _ {
+        tried == saved and against == condition
+      }
+  }
+}
+
+claim never uses files except [io.read_text, io.is_same_file, io.save]
+
 // Saves a nested condition as a help desk filter of a few flat rows.
 data Options {
   condition: cli.File,

@@ -1,6 +1,6 @@
 // Sample tickets: reading them, and trying a stored filter on them through the old reader.
 import csv
-import ./conditions { Condition }
+import ./conditions { Condition, selected }
 import ./old_module { OldModule, old_ticket }
 import ./tickets { Field, Ticket, Value }
 
@@ -48,11 +48,23 @@ pub data Disagreement { ids: List<Text> }
 // Returns the ids of the samples that the stored filter matches. Fails unless the old reader loads
 // it, and matches just the samples that the condition selects.
 pub fn compare(stored: [u8], condition: Condition, samples: [Sample]) -> List<Text> {
+  claim if succeeds {
+    any OldModule.matches(loaded, _) returned answers {
+      loaded == stored
+        and answers.size == samples.size
+        and every at, sample in samples { answers[at] == selected(condition, sample.ticket) }
+    }
+  }
+
   matches = OldModule.matches(stored, samples.map(sample => old_ticket(sample.ticket)))
   if matches.size != samples.size { panic("the glue gives one answer for each ticket") }
 
   var matched = List<Text>(), disputed = List<Text>()
   for at, sample in samples {
+    invariant if disputed.is_empty() {
+      every done in 0..at { matches[done] == selected(condition, samples[done].ticket) }
+    }
+
     if matches[at] { matched.push(sample.id) }
     if matches[at] != condition.selects(sample.ticket) { disputed.push(sample.id) }
   }
