@@ -66,6 +66,18 @@ pub fn Axis.choose(self, passes: fn(Value?) -> Bool) -> Choice {
   @spans.map(span => passes(span.example()))
 }
 
+// Chooses the one span that has this value.
+pub fn Axis.span_of(self, value: Value?) -> Choice {
+  // A text that no span names is in the last one.
+  found = @spans.find_where(
+    span => span.example() == value or {
+      span is :numbers(low, high) and value is some(:number(number)) and low <= number <= high
+    }
+  ) else @spans.size - 1
+
+  List.filled_by(@spans.size, at => at == found)
+}
+
 // Returns the smallest choice that includes this one and that a single row can express.
 pub fn Axis.rounded_up(self, choice: Choice) -> Choice {
   if choice[blank_at] {

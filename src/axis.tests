@@ -48,3 +48,15 @@ test "the terms allow just the chosen spans" (seed: u64) {
   expect axis.rounded_up(choice) == choice
   for at, is_picked in picked { expect choice[at] or not is_picked }
 }
+
+test "a value is in one span" {
+  replies = Axis(parse("replies = 3"), :replies)
+  expect replies.span_of(none) == [true, false, false, false]
+  expect replies.span_of(:number(2)) == [false, true, false, false]
+  expect replies.span_of(:number(3)) == [false, false, true, false]
+  expect replies.span_of(:number(Int.max_value())) == [false, false, false, true]
+
+  queue = Axis(parse(`queue = "a"`), :queue)
+  expect queue.span_of(:text("a")) == [false, true, false]
+  expect queue.span_of(:text("b")) == [false, false, true]
+}

@@ -23,9 +23,7 @@ pub fn Filter.of(condition: Condition) -> Filter? {
     return Filter { condition, rows }
   }
 
-  rows = flatten(condition)
-  if rows.size > max_rows { return none }
-
+  rows = try flatten(condition)
   flat = any_row(rows)
   if not is_within(flat, condition) or not is_within(condition, flat) {
     panic("flattening changed which tickets are selected")

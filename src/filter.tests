@@ -65,6 +65,15 @@ test "a filter that would multiply out to a trillion rows can still fit" {
     == ["priority:ge:40", "replies:ge:40"]
 }
 
+test "a filter that needs thousands of rows is refused without working them out" {
+  fields = ["priority", "age_days", "replies"]
+  condition = joined(3, "and", field => joined(30, "or", at => {
+    "{fields[field]} > {at * 10} and {fields[field]} < {at * 10 + 5}"
+  }))
+
+  expect stored_rows(condition) is none
+}
+
 test "eight rows still fit among redundant ones, in any order" (seed: u64) {
   var rng = random.new(seed)
   var rows = List.filled_by(max_rows, _ => List.filled_by(3, _ => random_term(edit rng)))

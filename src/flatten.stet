@@ -5,7 +5,7 @@
 // asks for a ticket that the rows so far miss, and adds only the row that covers it.
 import ./axis { Axis, Choice }
 import ./conditions { Condition }
-import ./rows { Row, any_row }
+import ./rows { Row, any_row, max_rows }
 import ./search { find_ticket, is_within }
 import ./tickets { Field, Ticket }
 
@@ -54,6 +54,11 @@ fn Space.narrow(self, edit region: Region, part: Condition, outcome: Bool, ticke
       @narrow(edit region, reason, outcome, ticket)
     }
   }
+}
+
+// Returns the smallest region that has this ticket.
+fn Space.around(self, ticket: Ticket) -> Region {
+  @axes.map(axis => axis.span_of(ticket.value(axis.field)))
 }
 
 // Says whether the condition selects every ticket in the region.
@@ -116,12 +121,25 @@ fn without_redundant(take rows: List<Row>) -> List<Row> {
   kept
 }
 
-pub fn flatten(condition: Condition) -> List<Row> {
+// Returns none if it finds no way to fit the condition into `max_rows` rows.
+pub fn flatten(condition: Condition) -> List<Row>? {
+  claim if result is some(rows) { rows.size <= max_rows }
+
   space = Space(condition)
   var cover = Cover {}
+
+  // No two of these tickets can share a row. Once there are too many, the filter can't fit, and
+  // there's no need to work out what may be thousands of rows.
+  var loners = List<Region>()
+
   while find_ticket(:all([copy condition, :negated(any_row(cover.rows))])) is some(missed) {
+    spot = space.around(missed)
+    if loners.all(loner => space.merged(loner, spot) is none) { loners.push(spot) }
+    if loners.size > max_rows { return none }
+
     cover.add(space, space.alternative(missed))
   }
 
-  without_redundant(cover.rows)
+  rows = without_redundant(cover.rows)
+  if rows.size <= max_rows { rows } else { none }
 }
