@@ -94,6 +94,33 @@ fn Space.widened(self, region: Region) -> Region {
   widest
 }
 
+// Returns a ticket that the condition selects and these rows don't.
+fn Space.missed_by(self, rows: [Row]) -> Ticket? {
+  find_ticket(:all([@condition, :negated(any_row(rows))]))
+}
+
+// Adds one row that covers all that these rows miss, if one can.
+fn Space.completed(self, rows: [Row]) -> List<Row>? {
+  var core = @around(@missed_by(rows) else return copy rows)
+  while @missed_by(rows + [@row(core)]) is some(missed) {
+    core = try @merged(core, @around(missed))
+  }
+
+  rows + [@row(@widened(core))]
+}
+
+// Looks for two rows that one could replace, given what the others already cover.
+fn Space.with_a_row_less(self, rows: [Row]) -> List<Row>? {
+  for second in 0..rows.size {
+    for first in 0..second {
+      others = rows[..first] + rows[first + 1..second] + rows[second + 1..]
+      if @completed(others) is some(fewer) { return fewer }
+    }
+  }
+
+  none
+}
+
 // The rows so far. Each was widened from its core, which holds just the alternatives that were
 // merged into it. Merging uses the core, since widening one way can rule out another.
 type Cover { cores: List<Region> = [], rows: List<Row> = [] }
@@ -132,7 +159,7 @@ pub fn flatten(condition: Condition) -> List<Row>? {
   // there's no need to work out what may be thousands of rows.
   var loners = List<Region>()
 
-  while find_ticket(:all([copy condition, :negated(any_row(cover.rows))])) is some(missed) {
+  while space.missed_by(cover.rows) is some(missed) {
     spot = space.around(missed)
     if loners.all(loner => space.merged(loner, spot) is none) { loners.push(spot) }
     if loners.size > max_rows { return none }
@@ -140,6 +167,10 @@ pub fn flatten(condition: Condition) -> List<Row>? {
     cover.add(space, space.alternative(missed))
   }
 
-  rows = without_redundant(cover.rows)
-  if rows.size <= max_rows { rows } else { none }
+  var rows = without_redundant(cover.rows)
+
+  // Trying every pair is slow, and seldom saves more than a few rows, so it's kept for near misses.
+  if rows.size > 2 * max_rows { return none }
+  while rows.size > max_rows { rows = without_redundant(try space.with_a_row_less(rows)) }
+  rows
 }
