@@ -1,0 +1,62 @@
+#!/usr/bin/env python3
+"""Runs the built program on large inputs, and checks what it saved with the old module alone."""
+
+import csv
+import os
+import pathlib
+import random
+import subprocess
+import sys
+
+sys.dont_write_bytecode = True
+sys.path.insert(0, str(pathlib.Path(__file__).resolve().parent.parent / "legacy"))
+
+import saved_filters
+
+rng = random.Random(1)
+tickets = [
+    {
+        field: None if rng.random() < 0.2 else rng.randrange(1200) if kind is int else f"n{rng.randrange(1200)}"
+        for field, kind in saved_filters.FIELDS.items()
+    }
+    for _ in range(20_000)
+]
+with open("tickets.csv", "w", newline="") as file:
+    writer = csv.DictWriter(file, ["id", *saved_filters.FIELDS])
+    writer.writeheader()
+    writer.writerows({"id": at, **ticket} for at, ticket in enumerate(tickets))
+
+saved = pathlib.Path("saved")
+
+
+def run(condition):
+    saved.unlink(missing_ok=True)
+    pathlib.Path("condition").write_text(condition)
+    command = [os.environ["PROGRAM"], "condition", "--tickets", "tickets.csv", "--out", saved]
+    return subprocess.run(command, stdout=subprocess.DEVNULL).returncode
+
+
+def expect_saved(condition, row_count, selects):
+    assert run(condition) == 0
+    rows = saved_filters.loads(saved.read_bytes())
+    assert len(rows) == row_count, rows
+    assert all(saved_filters.matches(rows, ticket) == selects(ticket) for ticket in tickets)
+
+
+# A thousand alternatives that merge into one row, and their negation.
+names = {f"n{at}" for at in range(1000)}
+any_name = " or ".join(f'customer = "{name}"' for name in sorted(names))
+expect_saved(any_name, 1, lambda ticket: ticket["customer"] in names)
+expect_saved(f"not ({any_name})", 2, lambda ticket: ticket["customer"] not in names)
+
+# The deepest nesting that's allowed, which comes to `replies > 0`.
+deep = "".join(f"replies > {at} {'and' if at % 2 else 'or'} (" for at in range(999)) + "true" + ")" * 999
+expect_saved(deep, 1, lambda ticket: (ticket["replies"] or 0) > 0)
+
+# This needs 125,000 rows.
+ranges = [
+    " or ".join(f"{field} > {at * 10} and {field} < {at * 10 + 5}" for at in range(50))
+    for field in ["priority", "age_days", "replies"]
+]
+assert run(" and ".join(f"({either})" for either in ranges)) == 1
+assert not saved.exists()
