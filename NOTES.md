@@ -20,3 +20,16 @@ SPEC.md is a brief. These are the choices that the owner should confirm.
 4. Nothing is saved unless the old reader loads it and agrees with my condition on every sample.
 5. A refusal, a mistake or a crash leaves the filter that I saved before as it was.
 6. Impossible and redundant rows, and ranges that could be merged, don't cost me my filter.
+
+## Other rules
+- A condition that no ticket can meet isn't an error. Flattening gives it no rows, and the summary
+  warns of a filter that has none. A flat one keeps its rows, and gets no warning.
+- Text is compared exactly, with its case and spaces. Only an empty text is a blank, so comparing a
+  field with `""` is refused. Text in a condition can't span lines.
+- Numbers are whole and fit in 64 bits. They may be negative.
+- A condition may nest 999 levels deep, counting each parenthesis and each `not`.
+- A range is never spelled out as a list to save a row, so `replies < 3 or replies > 9` takes two.
+- A flattened filter's rows may be wider than the ones that were written, may overlap, and are in no
+  promised order.
+- The samples need all eight columns, and others are ignored. A header with no tickets is allowed.
+- `--out` is replaced if it exists, but may not be one of the inputs.
