@@ -9,7 +9,8 @@ const number_letters = ascii_set_where(c => word_letters.has(c) or c is '-' | '.
 const text_stops = ascii_set("\"\\\n")
 
 pub fn parse(text: Str) -> Condition {
-  var input = scan.new(text, scan.Comments { line: "#" })
+  // Some Windows editors begin a file with a byte-order mark.
+  var input = scan.new(text.trim_prefix("\u{feff}"), scan.Comments { line: "#" })
   condition = parse_any(edit input) catch TooDeep(_) {
     fail input.error("the condition is nested too deeply")
   }

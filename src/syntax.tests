@@ -61,3 +61,7 @@ test "damaged input is read or refused, and never panics" (position: u8, new_byt
   if new_byte is some(byte) { input[index] = byte } else { input.truncate(index) }
   _ = problem(input.utf8_lossy())
 }
+
+test "a file from a Windows editor is read" {
+  expect parse("\u{feff}queue\r\nis blank\r\n") == term(:queue, :blank)
+}
