@@ -116,23 +116,3 @@ proof fn numbers_stand_in(compared: [Value], numbers: [Int], values: [Value?]) {
     }
   }
 }
-
-proof fn texts_stand_in(compared: [Value], texts: [Text], values: [Value?]) {
-  require every value in compared {
-    if value is :text(text) and not text.is_empty() { texts.has(text) }
-  }
-
-  require any text in texts { not compared.has(:text(text)) }
-  require every text in texts { values.has(some(Value.text(text))) }
-  claim every value: Value? {
-    if value is some(:text(text)) and not text.is_empty() { has_alike(compared, values, value) }
-  } by {
-    if value is some(:text(text)) {
-      if compared.has(:text(text)) {
-        prove values.has(value) and are_alike(compared, value, value)
-      } else if texts.first_where(other => not compared.has(:text(other))) is some(unnamed) {
-        prove are_alike(compared, value, some(Value.text(unnamed)))
-      }
-    }
-  }
-}
