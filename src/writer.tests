@@ -1,33 +1,49 @@
 // Sets the new writer beside the real old module.
 import glue
+import ./filter { Filter }
 import ./old_module { OldModule, OldTerm, old_ticket }
-import ./rows { as_written, max_rows }
+import ./rows { max_rows }
 import ./syntax { parse }
 import ./tickets { Field, Ticket }
 
-table Operator | text: Str      | operands: Int | is_for_text: Bool {
-  blank        | "is blank"     | 0             | true
-  not_blank    | "is not blank" | 0             | true
-  equal        | "="            | 1             | true
-  not_equal    | "!="           | 1             | true
-  one_of       | "in"           | 2             | true
-  none_of      | "not in"       | 2             | true
-  less         | "<"            | 1             | false
-  at_most      | "<="           | 1             | false
-  greater      | ">"            | 1             | false
-  at_least     | ">="           | 1             | false
+type Operands = nothing | one | list
+
+table Operator | text: Str      | operands: Operands | is_for_text: Bool {
+  blank        | "is blank"     | :nothing           | true
+  not_blank    | "is not blank" | :nothing           | true
+  equal        | "="            | :one               | true
+  not_equal    | "!="           | :one               | true
+  one_of       | "in"           | :list              | true
+  none_of      | "not in"       | :list              | true
+  less         | "<"            | :one               | false
+  at_most      | "<="           | :one               | false
+  greater      | ">"            | :one               | false
+  at_least     | ">="           | :one               | false
 }
 
 type Name = Text where not it.is_empty()
 
+// A value for either kind of field.
+data Operand { name: Name, number: Int }
+
 // The makings of a term, from which each writer gets its own input.
-data Draft { field: Field, operator: Operator, names: [Name; 2], numbers: [Int; 2] }
+data Draft { field: Field, operator: Operator, first: Operand, more: List<Operand> }
 
 fn Draft.old_term(self) -> OldTerm {
   is_text = @field.kind == :text
   operator = if is_text and not @operator.is_for_text { Operator.equal } else { @operator }
-  values = List.filled_by(operator.operands, at => {
-    if is_text { Value.text(@names[at].replace("\n", "\r")) } else { Value.number(@numbers[at]) }
+  operands: List<Operand> = match operator.operands {
+    :nothing => []
+    :one => [@first]
+    :list => [@first] + @more
+  }
+
+  values = operands.map(operand => {
+    if is_text {
+      Value.text(operand.name.replace("\n", "\r"))
+    } else {
+      Value.number(operand.number)
+    }
   })
 
   OldTerm { field: @field.name, operator: operator.text, values }
@@ -41,11 +57,13 @@ fn source(term: OldTerm) -> Text {
     })
     .join(", ")
 
-  "{term.field} {term.operator} {if term.values.size > 1 { "({values})" } else { values }}"
+  is_list = term.operator is "in" | "not in"
+  "{term.field} {term.operator} {if is_list { "({values})" } else { values }}"
 }
 
 fn written(condition: Str) -> Text {
-  stored_form(as_written(parse(condition)) else panic("the condition is flat"))
+  filter = Filter.of(parse(condition)) else panic("the condition fits")
+  stored_form(filter.rows)
 }
 
 test "the stored form" {
@@ -59,6 +77,26 @@ test "a flat filter gets the old writer's exact bytes" (drafts: List<List<Draft>
   lines = old_rows.map(row => if row.is_empty() { "true" } else { row.map(source).join(" and ") })
   condition = if lines.is_empty() { "false" } else { lines.join("\nor ") }
   expect written(condition).bytes == OldModule.write(old_rows)
+}
+
+test "each operator gets the old bytes, on a list that's single, unsorted, repeated or long" {
+  lists: List<List<Int>> = [[1], [1, 1], [1, 2, 3], [3, -1, 2, 3], List.filled_by(300, at => -at)]
+  for numbers in lists {
+    operands = numbers.map(number => Operand { name: "n{number}", number })
+    for field in Field.all {
+      for operator in Operator.all {
+        term = Draft { field, operator, first: operands[0], more: operands[1..] }.old_term()
+        expect written(source(term)).bytes == OldModule.write([[term]])
+      }
+    }
+  }
+}
+
+test "a flat filter keeps its repeated rows and terms, up to the last row that fits" {
+  term = OldTerm { field: "replies", operator: ">", values: [:number(1)] }
+  count = each(1..=8)
+  condition = List.filled(count, "{source(term)} and {source(term)}").join(" or ")
+  expect written(condition).bytes == OldModule.write(List.filled(count, List.filled(2, term)))
 }
 
 test "every ASCII character is escaped as the old writer does it" {
@@ -75,7 +113,7 @@ test "the old reader gives each term the meaning that it has here" (draft: Draft
     values.push(:text(" "))
   } else {
     for step in [-1, 1] {
-      if draft.numbers[0].checked_add(step) is some(next) { values.push(:number(next)) }
+      if draft.first.number.checked_add(step) is some(next) { values.push(:number(next)) }
     }
   }
 
