@@ -1,7 +1,7 @@
 // A filter that's fit to be stored.
 import ./conditions { Condition, selected }
 import ./flatten { flatten }
-import ./rows { Row, any_row, as_written, max_rows, meets_any }
+import ./rows { Row, any_row, as_written, is_flat, max_rows, meets_any, written_rows }
 import ./search { is_within }
 import ./tickets { Ticket }
 
@@ -15,8 +15,8 @@ pub fn Filter.of(condition: Condition) -> Filter? {
   claim if result is some(filter) { filter.condition == condition }
 
   // A flat filter that fits is neither refused nor rewritten.
-  claim if as_written(condition) returns some(rows) {
-    if rows.size <= max_rows { result is some(filter) and filter.rows == rows }
+  claim if is_flat(condition) and written_rows(condition).size <= max_rows {
+    result is some(filter) and filter.rows == written_rows(condition)
   }
 
   if as_written(condition) is some(rows) and rows.size <= max_rows {

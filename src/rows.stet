@@ -21,9 +21,40 @@ pub fn any_row(rows: [Row]) -> Condition {
   :any(rows.map(row => Condition.all(row.map(term => Condition.term(term)))))
 }
 
+// A condition is flat if it has no `not`, and no `or` inside an `and`.
+pub spec fn is_flat(condition: Condition) -> Bool {
+  if condition is :any(parts) {
+    every part in parts { is_flat(part) }
+  } else {
+    is_one_row(condition)
+  }
+}
+
+spec fn is_one_row(condition: Condition) -> Bool {
+  condition is :term(_) or (condition is :all(parts) and every part in parts { is_one_row(part) })
+}
+
+// The terms of each of a flat condition's alternatives, from left to right.
+pub spec fn written_rows(condition: Condition) -> [[Term]] {
+  if condition is :any(parts) {
+    parts.flat_map(part => written_rows(part))
+  } else {
+    [written_terms(condition)]
+  }
+}
+
+spec fn written_terms(condition: Condition) -> [Term] {
+  match condition {
+    :term(term) => [term]
+    :all(parts) | :any(parts) => parts.flat_map(part => written_terms(part))
+    :negated(inner) => written_terms(inner)
+  }
+}
+
 // Returns the rows of a condition that's already flat, with every term as and where it was written.
-// It's flat if it has no `not`, and no `or` inside an `and`.
 pub fn as_written(condition: Condition) -> List<Row>? {
+  claim (result is not none) == is_flat(condition)
+  claim if result is some(rows) { rows == written_rows(condition) }
   claim if result is some(rows) {
     every ticket: Ticket { meets_any(rows, ticket) == selected(condition, ticket) }
   }
@@ -35,6 +66,8 @@ pub fn as_written(condition: Condition) -> List<Row>? {
 }
 
 fn row_as_written(condition: Condition) -> Row? {
+  claim (result is not none) == is_one_row(condition)
+  claim if result is some(row) { row == written_terms(condition) }
   claim if result is some(row) {
     every ticket: Ticket { meets(row, ticket) == selected(condition, ticket) }
   }
