@@ -11,22 +11,32 @@ import system
 import ./conditions { Condition }
 import ./filter { Filter }
 import ./rows { max_rows }
-import ./samples { BadSamples, Disagreement, Sample }
+import ./samples { BadSamples, Disagreement, Sample, old_reader_agreed }
 import ./syntax
 import ./writer
 
-// All that's ever saved is a whole Filter for the condition that was read, and only after the old
-// reader has agreed with that condition on those very bytes.
+// All that's ever saved is a whole Filter for the condition that was read.
 claim before io.save(_, saved, _) {
   any read_condition(_) returned condition {
-    (any Filter.of(given) returned some(filter) {
+    any Filter.of(given) returned some(filter) {
       given == condition and any writer.stored_form(rows) returned stored {
         rows == filter.rows and stored.bytes == saved
       }
-    })
-      and any samples.compare(tried, against, _) returned _ {
-        tried == saved and against == condition
-      }
+    }
+  }
+}
+
+// The old reader has first agreed with that condition, on those very bytes and on every sample that
+// was read. Each of the three files is the one that the command line names.
+claim before io.save(out, saved, _) {
+  any cli.read<Options>(_, _, _, _, _) returned options {
+    identical(out, options.out.path()) and any read_condition(condition_file) returned condition {
+      identical(condition_file, options.condition.path())
+        and any read_samples(tickets_file) returned tickets {
+          identical(tickets_file, options.tickets.path())
+            and old_reader_agreed(saved, condition, tickets)
+        }
+    }
   }
 }
 
@@ -54,11 +64,23 @@ type Failure { problem: Problem, message: Text }
 fn bad_input(take message: Text) -> Failure { Failure { problem: :bad_input, message } }
 
 fn read_condition(file: Path) -> Condition {
+  claim if succeeds {
+    any io.read_text(path, _) returned text {
+      identical(path, file) and syntax.parse(text) returns parsed and parsed == result
+    }
+  }
+
   text = io.read_text(file)
   syntax.parse(text) catch e { fail bad_input("{file}:{e.line}:{e.column}: {e.message}") }
 }
 
 fn read_samples(file: Path) -> List<Sample> {
+  claim if succeeds {
+    any io.read_text(path, _) returned text {
+      identical(path, file) and samples.parse(text) returns parsed and identical(parsed, result)
+    }
+  }
+
   text = io.read_text(file)
   samples.parse(text) catch e {
     fail match e {

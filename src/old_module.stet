@@ -13,7 +13,14 @@ pub port OldModule {
   matches(stored: [u8], tickets: [Map<Text, Value>]) readonly -> List<Bool> fails glue.LibraryError
 }
 
+// The old reader looks a field up by its name, and takes a missing one for a blank.
+pub spec fn stands_for(values: Map<Text, Value>, ticket: Ticket) -> Bool {
+  every field: Field { values.get(field.name) == ticket.value(field) }
+}
+
 pub fn old_ticket(ticket: Ticket) -> Map<Text, Value> {
+  claim stands_for(result, ticket)
+
   var values = Map<Text, Value>()
   for field in Field.all {
     if ticket.value(field) is some(value) { values[field.name] = value }

@@ -1,7 +1,7 @@
 // Sample tickets: reading them, and trying a stored filter on them through the old reader.
 import csv
 import ./conditions { Condition, selected }
-import ./old_module { OldModule, old_ticket }
+import ./old_module { OldModule, old_ticket, stands_for }
 import ./tickets { Field, Ticket, Value }
 
 pub data Sample { id: Text, ticket: Ticket }
@@ -45,15 +45,25 @@ fn parse_cell(field: Field, cell: Str, line: Int) -> Value? {
 
 pub data Disagreement { ids: List<Text> }
 
+// The old reader has been given these bytes and all of these samples, with each field as it is, and
+// its answer for every one was the condition's.
+pub spec fn old_reader_agreed(stored: [u8], condition: Condition, samples: [Sample]) -> Bool {
+  any OldModule.matches(loaded, given) returned answers {
+    loaded == stored
+      and given.size == samples.size
+      and answers.size == samples.size
+      and every at, sample in samples {
+        stands_for(given[at], sample.ticket) and answers[at] == selected(condition, sample.ticket)
+      }
+  }
+}
+
 // Returns the ids of the samples that the stored filter matches. Fails unless the old reader loads
 // it, and matches just the samples that the condition selects.
 pub fn compare(stored: [u8], condition: Condition, samples: [Sample]) -> List<Text> {
+  claim succeeds == old_reader_agreed(stored, condition, samples)
   claim if succeeds {
-    any OldModule.matches(loaded, _) returned answers {
-      loaded == stored
-        and answers.size == samples.size
-        and every at, sample in samples { answers[at] == selected(condition, sample.ticket) }
-    }
+    result == samples.filter(sample => selected(condition, sample.ticket)).map(sample => sample.id)
   }
 
   matches = OldModule.matches(stored, samples.map(sample => old_ticket(sample.ticket)))
@@ -61,9 +71,8 @@ pub fn compare(stored: [u8], condition: Condition, samples: [Sample]) -> List<Te
 
   var matched = List<Text>(), disputed = List<Text>()
   for at, sample in samples {
-    invariant if disputed.is_empty() {
-      every done in 0..at { matches[done] == selected(condition, samples[done].ticket) }
-    }
+    invariant disputed.is_empty()
+      == every done in 0..at { matches[done] == selected(condition, samples[done].ticket) }
 
     if matches[at] { matched.push(sample.id) }
     if matches[at] != condition.selects(sample.ticket) { disputed.push(sample.id) }
