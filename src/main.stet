@@ -40,6 +40,8 @@ claim before io.save(out, saved, _) {
   }
 }
 
+// The only change to any file is a save that survives a power cut.
+claim before io.save(_, _, is_durable) { is_durable }
 claim never uses files except [io.read_text, io.is_same_file, io.save]
 
 // Saves a nested condition as a help desk filter of a few flat rows.
@@ -137,6 +139,11 @@ fn report(problem: Problem, message: Str) -> u8 {
 }
 
 fn main() -> u8 {
+  // It reports success just when it has saved. After a refusal or a mistake it hasn't even tried.
+  claim (result == 0) == (io.save returned _)
+  claim if io.save called { result == 0 or (result == 2 and io.save failed _) }
+  claim io.save.calls.size <= 1
+
   options = cli.read<Options>("flatten-filter") catch e { return cli.report(e) }
   text = run(options) catch e {
     return match e {
