@@ -33,8 +33,21 @@ pub fn Check.accepts(self, value: Value?) -> Bool {
   }
 }
 
+// Says whether the old format can hold this check of this field. It stores no types, so the text
+// "3" would come back as a number in a field of numbers.
+pub fn Check.suits(self, field: Field) -> Bool {
+  match self {
+    :blank | :not_blank => true
+    :equal(value) | :not_equal(value) => field.can_hold(value)
+    :one_of(values) | :none_of(values) => {
+      not values.is_empty() and values.all(value => field.can_hold(value))
+    }
+    :less(_) | :at_most(_) | :greater(_) | :at_least(_) => field.kind == :number
+  }
+}
+
 // One check of one field, such as `priority >= 3`.
-pub data Term { field: Field, check: Check }
+pub data Term { field: Field, check: Check } where check.suits(field)
 
 pub fn Term.selects(self, ticket: Ticket) -> Bool { @check.accepts(ticket.value(@field)) }
 

@@ -8,12 +8,25 @@ import glue
 import io
 import printf
 import system
-import ./conditions { Condition }
+import ./conditions { Condition, selected }
 import ./filter { Filter }
+import ./format { row_lines, stored_selects }
 import ./rows { max_rows }
 import ./samples { BadSamples, Disagreement, Sample, old_reader_agreed }
 import ./syntax
+import ./tickets { Ticket }
 import ./writer
+
+// The bytes that are saved select the same tickets as the condition, blank fields included, and
+// have no more rows than the help desk allows.
+claim before io.save(_, saved, _) {
+  row_lines(saved).size <= 8 and any read_condition(_) returned condition {
+    every ticket: Ticket { stored_selects(saved, ticket) == selected(condition, ticket) }
+  }
+}
+
+// There's just one condition that these claims can mean.
+claim before read_condition(_) { not read_condition called }
 
 // All that's ever saved is a whole Filter for the condition that was read.
 claim before io.save(_, saved, _) {

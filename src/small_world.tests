@@ -3,19 +3,25 @@ import random { Rng }
 import ./conditions { Check, Condition, Term }
 import ./tickets { Field, Ticket, Value }
 
-const fields: List<Field> = [:status, :priority, :replies]
+pub const fields: List<Field> = [:status, :priority, :replies]
 const texts: List<Text> = ["new", "open", "?????"]
 const numbers: List<Int> = [0, 1, 3, 6]  // Between these lie no number, one number and two.
 
-// Returns every ticket whose fields are blank, or have a value at, between or beyond those above.
+// Returns a blank, and then values at, between and beyond those above. Numbers are in order.
+pub fn values_of(field: Field) -> List<Value?> {
+  var values: List<Value?> = [none]
+  match field.kind {
+    :text => for text in texts + ["closed"] { values.push(:text(text)) }
+    :number => for number in -1..=7 { values.push(:number(number)) }
+  }
+
+  values
+}
+
 pub fn all_tickets() -> List<Ticket> {
   var tickets: List<Ticket> = [Ticket.blank()]
   for field in fields {
-    values = match field.kind {
-      :text => (texts + ["closed"]).map(text => Value.text(text))
-      :number => List.filled_by(9, at => Value.number(at - 1))
-    }
-
+    values = values_of(field)
     tickets += tickets.flat_map(ticket => values.map(value => ticket.changed(field, value)))
   }
 
