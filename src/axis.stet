@@ -109,7 +109,7 @@ pub fn Axis.widened(self, choice: Choice, allowed: Choice) -> Choice {
   widest
 }
 
-fn is_part_of(choice: Choice, whole: Choice) -> Bool {
+pub fn is_part_of(choice: Choice, whole: Choice) -> Bool {
   for at, is_chosen in choice {
     if is_chosen and not whole[at] { return false }
   }

@@ -114,7 +114,17 @@ fn Model.can_finish(self, rows: [Block], limit: Int) -> Bool {
   rows.size < limit and @can_finish(rows + [ticket], limit)
 }
 
-pub fn can_fit(condition: Condition, limit: Int) -> Bool { Model(condition).can_finish([], limit) }
+pub fn can_fit(condition: Condition, limit: Int) -> Bool {
+  var model = Model(condition)
+
+  // Starting from the tickets that can share a row with few others shortens the search.
+  ranked = model.selected.map(ticket => {
+    (model.selected.count(other => model.stretched(ticket, other) is not none), ticket)
+  })
+
+  model.selected = ranked.sorted_by(pair => pair.0).map(pair => pair.1)
+  model.can_finish([], limit)
+}
 
 fn fewest(text: Str) -> Int {
   condition = parse(text)

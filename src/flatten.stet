@@ -3,7 +3,7 @@
 //
 // Multiplying a condition out can give millions of rows, even if few are left in the end. So this
 // asks for a ticket that the rows so far miss, and adds only the row that covers it.
-import ./axis { Axis, Choice }
+import ./axis { Axis, Choice, is_part_of }
 import ./conditions { Condition }
 import ./rows { Row, any_row, max_rows }
 import ./search { find_ticket, is_within }
@@ -64,12 +64,16 @@ fn Space.around(self, ticket: Ticket) -> Region {
 // Says whether the condition selects every ticket in the region.
 fn Space.allows(self, region: Region) -> Bool { is_within(any_row([@row(region)]), @condition) }
 
-// Returns the smallest region that includes both, if the condition allows it.
-fn Space.merged(self, left: Region, right: Region) -> Region? {
-  region = List.filled_by(@axes.size, at => {
+// Returns the smallest region that includes both.
+fn Space.spanning(self, left: Region, right: Region) -> Region {
+  List.filled_by(@axes.size, at => {
     @axes[at].rounded_up(List.filled_by(left[at].size, span => left[at][span] or right[at][span]))
   })
+}
 
+// Returns that region if the condition allows it.
+fn Space.merged(self, left: Region, right: Region) -> Region? {
+  region = @spanning(left, right)
   if @allows(region) { region } else { none }
 }
 
@@ -148,6 +152,77 @@ fn without_redundant(take rows: List<Row>) -> List<Row> {
   kept
 }
 
+fn includes(region: Region, inner: Region) -> Bool {
+  for at, choice in inner {
+    if not is_part_of(choice, region[at]) { return false }
+  }
+
+  true
+}
+
+// A search that shares the tickets out among `max_rows` rows afresh, and backs out of dead ends.
+// Redundant rows can lead the first pass to rows of which no two can be replaced by one.
+type Regrouping {
+  spots: List<Region>,                    // the tickets that are known to need a row
+  is_allowed: Map<Region, Bool> = Map(),  // what `Space.allows` has said so far
+  tries: Int = 0,
+}
+
+// The search could take exponential time, so it gives up after trying this many merges.
+const max_tries = 50_000
+
+// Returns each way to cover a spot, as the position of a core, or of a new one, and what it
+// becomes.
+fn Regrouping.ways(edit self, space: Space, cores: [Region], spot: Region) -> List<(Int, Region)> {
+  var ways = List<(Int, Region)>()
+  for at, core in cores {
+    @tries += 1
+    wider = space.spanning(core, spot)
+    if @is_allowed.get_or_insert_by(wider, () => space.allows(wider)) { ways.push((at, wider)) }
+  }
+
+  if cores.size < max_rows { ways.push((cores.size, spot)) }
+  ways
+}
+
+// Stretches these cores, and adds to them, until they cover the condition.
+fn Regrouping.finished(edit self, space: Space, cores: [Region]) -> List<Region>? {
+  var open = @spots.filter(spot => not cores.any(core => includes(core, spot)))
+  if open.is_empty() {
+    missed = space.missed_by(cores.map(core => space.row(core))) else return copy cores
+    open.push(space.around(missed))
+    @spots.push(open[0])
+  }
+
+  // The spot with the fewest ways shows a dead end soonest.
+  var fewest = List<(Int, Region)>()
+  for at, spot in open {
+    if @tries >= max_tries { return none }
+    ways = @ways(space, cores, spot)
+    if at == 0 or ways.size < fewest.size { fewest = ways }
+    if fewest.size <= 1 { break }
+  }
+
+  for (at, core) in fewest {
+    var next = copy cores
+    if at < next.size { next[at] = core } else { next.push(core) }
+    if @finished(space, next) is some(found) { return found }
+  }
+
+  none
+}
+
+// Looks for rows that fit, starting from a ticket of each of these rows that the others miss.
+fn Space.regrouped(self, rows: [Row]) -> List<Row>? {
+  spots = List.filled_by(rows.size, at => {
+    @around(@missed_by(rows[..at] + rows[at + 1..]) else panic("no row is redundant"))
+  })
+
+  var regrouping = Regrouping { spots }
+  cores = try regrouping.finished(self, [])
+  cores.map(core => @row(@widened(core)))
+}
+
 // Returns none if it finds no way to fit the condition into `max_rows` rows.
 pub fn flatten(condition: Condition) -> List<Row>? {
   claim if result is some(rows) { rows.size <= max_rows }
@@ -171,6 +246,10 @@ pub fn flatten(condition: Condition) -> List<Row>? {
 
   // Trying every pair is slow, and seldom saves more than a few rows, so it's kept for near misses.
   if rows.size > 2 * max_rows { return none }
-  while rows.size > max_rows { rows = without_redundant(try space.with_a_row_less(rows)) }
+  while rows.size > max_rows {
+    fewer = space.with_a_row_less(rows) else space.regrouped(rows)
+    rows = without_redundant(try fewer)
+  }
+
   rows
 }

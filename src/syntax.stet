@@ -54,6 +54,8 @@ fn parse_operand(edit input: Scanner) -> Condition {
   }
 
   field = parse_field(edit input)
+
+  // allow(slow-guard): It looks once at each value that was just read.
   :term(Term { field, check: parse_check(edit input, field) })
 }
 
