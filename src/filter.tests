@@ -1,4 +1,5 @@
 import random
+import ./fewest_rows { can_fit }
 import ./old_module { OldModule, old_ticket }
 import ./small_world { all_tickets, random_condition, random_term }
 import ./syntax { parse }
@@ -87,7 +88,11 @@ test "the old reader selects just the condition's tickets, by rows that are all 
 ) {
   var rng = random.new(seed)
   condition = Condition.negated(random_condition(edit rng, 4))
-  filter = Filter.of(condition) else return
+  filter = Filter.of(condition) else {
+    expect not can_fit(condition, max_rows)
+    return
+  }
+
   tickets = all_tickets()
   expect OldModule.matches(stored_form(filter.rows), tickets.map(old_ticket))
     == tickets.map(ticket => condition.selects(ticket))
@@ -97,4 +102,45 @@ test "the old reader selects just the condition's tickets, by rows that are all 
       filter.rows.filter(other => other.all(term => term.selects(ticket))) == [row]
     })
   }
+}
+
+// Few random conditions come near the limit, but these two shapes fall on both sides of it. The
+// rows needn't be the fewest, so this asks a little more than is promised, and the seeds are fixed.
+test "near the limit, a filter is refused just when no eight rows would do" {
+  var rng = random.new(u64(each(0..60)))
+  condition = if each(true, false) {
+    Condition.negated(random_rows(edit rng, 12, 3))
+  } else {
+    random_rows(edit rng, 24, 4)
+  }
+
+  expect (Filter.of(condition) is not none) == can_fit(condition, max_rows)
+}
+
+test "two filters that the model found to be needlessly refused now fit" {
+  var rng = random.new(u64(each(112, 826)))
+  expect Filter.of(random_rows(edit rng, 24, 4)) is not none
+}
+
+fn random_rows(edit rng: random.Rng, rows: Size, terms: Size) -> Condition {
+  any_row(List.filled_by(rows, _ => List.filled_by(terms, _ => random_term(edit rng))))
+}
+
+test "eight rows that are all needed still fit when cut up and mixed with impossible ones" (
+  seed: u64,
+) {
+  var rng = random.new(seed), pieces = List<Text>(), whole = List<Text>()
+  for at in 0..max_rows {
+    low = at * 100
+    cut = low + 1 + rng.below(40)
+    overlap = rng.below(3)
+    queue = "queue = \"q{at}\""
+    pieces.push("{queue} and age_days >= {low} and age_days < {cut + overlap}")
+    pieces.push("{queue} and not age_days < {cut} and age_days <= {low + 50}")
+    pieces.push("{queue} and replies > {cut} and replies < {cut + 1}")
+    whole.push("queue:eq:q{at};age_days:ge:{low};age_days:le:{low + 50}")
+  }
+
+  rng.shuffle(edit pieces)
+  expect stored_rows(pieces.join(" or ")) == whole
 }

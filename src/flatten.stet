@@ -5,7 +5,7 @@
 // asks for a ticket that the rows so far miss, and adds only the row that covers it.
 import ./axis { Axis, Choice, is_part_of }
 import ./conditions { Condition }
-import ./rows { Row, any_row, max_rows }
+import ./rows { Row, any_row, as_written, max_rows }
 import ./search { find_ticket, is_within }
 import ./tickets { Field, Ticket }
 
@@ -163,17 +163,27 @@ fn includes(region: Region, inner: Region) -> Bool {
 // A search that shares the tickets out among `max_rows` rows afresh, and backs out of dead ends.
 // Redundant rows can lead the first pass to rows of which no two can be replaced by one.
 type Regrouping {
+  method: Method,
   spots: List<Region>,                    // the tickets that are known to need a row
   is_allowed: Map<Region, Bool> = Map(),  // what `Space.allows` has said so far
   tries: Int = 0,
 }
 
-// The search could take exponential time, so it gives up after trying this many merges.
+// A ticket gets its row by stretching one to reach it, or by picking one of some given rows.
+type Method = stretch | pick(List<Region>)
+
+// The search could take exponential time, so it gives up after trying this many rows.
 const max_tries = 50_000
 
 // Returns each way to cover a spot, as the position of a core, or of a new one, and what it
 // becomes.
 fn Regrouping.ways(edit self, space: Space, cores: [Region], spot: Region) -> List<(Int, Region)> {
+  if @method is :pick(regions) {
+    @tries += regions.size
+    if cores.size == max_rows { return [] }
+    return regions.filter(region => includes(region, spot)).map(region => (cores.size, region))
+  }
+
   var ways = List<(Int, Region)>()
   for at, core in cores {
     @tries += 1
@@ -200,6 +210,12 @@ fn Regrouping.finished(edit self, space: Space, cores: [Region]) -> List<Region>
     if @tries >= max_tries { return none }
     ways = @ways(space, cores, spot)
     if at == 0 or ways.size < fewest.size { fewest = ways }
+
+    // A spot that ends one branch is likely to end the next, so it's looked at first from now on.
+    if fewest.is_empty() and @spots.find(spot) is some(known) {
+      @spots.insert(0, @spots.remove(known))
+    }
+
     if fewest.size <= 1 { break }
   }
 
@@ -213,14 +229,49 @@ fn Regrouping.finished(edit self, space: Space, cores: [Region]) -> List<Region>
 }
 
 // Looks for rows that fit, starting from a ticket of each of these rows that the others miss.
-fn Space.regrouped(self, rows: [Row]) -> List<Row>? {
+fn Space.regrouped(self, rows: [Row], take method: Method) -> List<Row>? {
   spots = List.filled_by(rows.size, at => {
     @around(@missed_by(rows[..at] + rows[at + 1..]) else panic("no row is redundant"))
   })
 
-  var regrouping = Regrouping { spots }
+  var regrouping = Regrouping { method, spots }
   cores = try regrouping.finished(self, [])
   cores.map(core => @row(@widened(core)))
+}
+
+// Looks among the rows of a flat condition for a few that make all the others redundant.
+fn Space.picked_from_written(self, rows: [Row]) -> List<Row>? {
+  regions = (try as_written(@condition)).map(row => @axes.map(axis => {
+    axis.choose(value => row.all(term => term.field != axis.field or term.check.accepts(value)))
+  }))
+
+  @regrouped(rows, :pick(regions))
+}
+
+// Looks for fewer rows than these, of which none is redundant.
+fn Space.fewer_than(self, rows: [Row]) -> List<Row>? {
+  // Trying every pair is slow, and seldom saves more than a few rows, so it's kept for near misses.
+  if rows.size > 2 * max_rows { return @picked_from_written(rows) }
+  @with_a_row_less(rows) else @picked_from_written(rows) else @regrouped(rows, :stretch)
+}
+
+// Returns rows that cover the condition, or none as soon as it's plain that too many are needed.
+fn Space.first_pass(self) -> List<Row>? {
+  var cover = Cover {}
+
+  // No two of these tickets can share a row. Once there are too many, the filter can't fit, and
+  // there's no need to work out what may be thousands of rows.
+  var loners = List<Region>()
+
+  while @missed_by(cover.rows) is some(missed) {
+    spot = @around(missed)
+    if loners.all(loner => @merged(loner, spot) is none) { loners.push(spot) }
+    if loners.size > max_rows { return none }
+
+    cover.add(self, @alternative(missed))
+  }
+
+  without_redundant(cover.rows)
 }
 
 // Returns none if it finds no way to fit the condition into `max_rows` rows.
@@ -228,28 +279,7 @@ pub fn flatten(condition: Condition) -> List<Row>? {
   claim if result is some(rows) { rows.size <= max_rows }
 
   space = Space(condition)
-  var cover = Cover {}
-
-  // No two of these tickets can share a row. Once there are too many, the filter can't fit, and
-  // there's no need to work out what may be thousands of rows.
-  var loners = List<Region>()
-
-  while space.missed_by(cover.rows) is some(missed) {
-    spot = space.around(missed)
-    if loners.all(loner => space.merged(loner, spot) is none) { loners.push(spot) }
-    if loners.size > max_rows { return none }
-
-    cover.add(space, space.alternative(missed))
-  }
-
-  var rows = without_redundant(cover.rows)
-
-  // Trying every pair is slow, and seldom saves more than a few rows, so it's kept for near misses.
-  if rows.size > 2 * max_rows { return none }
-  while rows.size > max_rows {
-    fewer = space.with_a_row_less(rows) else space.regrouped(rows)
-    rows = without_redundant(try fewer)
-  }
-
+  var rows = try space.first_pass()
+  while rows.size > max_rows { rows = without_redundant(try space.fewer_than(rows)) }
   rows
 }

@@ -44,7 +44,42 @@ test "three redundant rows that mislead the first pass don't cost a filter of ei
 test "the search for rows that fit gives up, where finishing could take for ever" {
   names = List.filled_by(12, at => "assignee = \"{at}\" and customer != \"{at}\"")
   space = Space(parse(names.join(" or ")))
-  var regrouping = Regrouping { spots: [] }
+  var regrouping = Regrouping { method: :stretch, spots: [] }
   _ = regrouping.finished(space, [])
   expect max_tries <= regrouping.tries <= max_tries + max_rows
+}
+
+test "a near miss is rescued" {
+  // Some of these fields are blank, but not all. Comparing each with the next takes two rows for
+  // each pair, while going round them in a ring takes one for each field.
+  count = each(6, 7)
+  pairs = List.filled_by(count - 1, at => {
+    (left, right) = (Field.all[at].name, Field.all[at + 1].name)
+    "{left} is blank and {right} is not blank or {left} is not blank and {right} is blank"
+  })
+
+  condition = parse(pairs.join(" or "))
+  expect Space(condition).first_pass()?.size == 2 * (count - 1)
+  expect flatten(condition) is not none
+}
+
+test "eight of the written rows are found, though the first pass keeps the redundant ones" {
+  // The assignee is one of some names, and the customer isn't that one. That takes a row for each
+  // name. But each name has four of eight bits set, so it has one that any other name lacks, and a
+  // row for each bit is enough.
+  names = List
+    .filled_by(256, at => u8(at))
+    .filter(name => name.count_ones() == 4)
+    .first_items(each(9, 16, 17, 30))
+  var rows = names.map(name => "assignee = \"{name}\" and customer != \"{name}\"")
+  for bit in 0..8 {
+    listed = names.filter(name => ((name >> bit) & 1) == 1).map(name => "\"{name}\"").join(", ")
+    if not listed.is_empty() {
+      rows.push("assignee in ({listed}) and customer not in ({listed})")
+    }
+  }
+
+  condition = parse(rows.join(" or "))
+  expect Space(condition).first_pass()?.size == names.size
+  expect flatten(condition) is not none
 }
