@@ -1,6 +1,6 @@
 // A filter that's fit to be stored.
 import ./conditions { Condition, selected }
-import ./flatten { flatten }
+import ./flatten { are_all_needed, flatten }
 import ./rows { Row, any_row, as_written, is_flat, max_rows, meets_any, written_rows }
 import ./search { is_within }
 import ./tickets { Ticket }
@@ -17,6 +17,12 @@ pub fn Filter.of(condition: Condition) -> Filter? {
   // A flat filter that fits is neither refused nor rewritten.
   claim if is_flat(condition) and written_rows(condition).size <= max_rows {
     result is some(filter) and filter.rows == written_rows(condition)
+  }
+
+  // Any other is refused only if flattening refuses it, and keeps no impossible or redundant row.
+  claim if result is none { flatten(condition) returned none }
+  claim if result is some(filter) {
+    (is_flat(condition) and filter.rows == written_rows(condition)) or are_all_needed(filter.rows)
   }
 
   if as_written(condition) is some(rows) and rows.size <= max_rows {

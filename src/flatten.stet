@@ -1,13 +1,15 @@
-// Looks for a few rows that select the same tickets as a condition. Nothing here is trusted:
-// filter.stet checks the answer.
+// Looks for a few rows that select the same tickets as a condition. That they do isn't proved
+// here: filter.stet checks the answer.
 //
 // Multiplying a condition out can give millions of rows, even if few are left in the end. So this
 // asks for a ticket that the rows so far miss, and adds only the row that covers it.
 import ./axis { Axis, Choice, is_part_of }
-import ./conditions { Condition }
-import ./rows { Row, any_row, as_written, max_rows }
+import ./conditions { Condition, selected }
+import ./rows { Row, any_row, as_written, max_rows, meets, meets_any }
 import ./search { find_ticket, is_within }
 import ./tickets { Field, Ticket }
+
+part proofs/flatten
 
 // The tickets that one row selects, as a choice on each field's axis.
 type Region = List<Choice>
@@ -16,6 +18,8 @@ type Region = List<Choice>
 type Space { condition: Condition, axes: List<Axis> }
 
 fn Space.new(condition: Condition) -> Space {
+  claim identical(result.condition, condition)
+
   Space { condition, axes: Field.all.map(field => Axis(condition, field)) }
 }
 
@@ -98,8 +102,16 @@ fn Space.widened(self, region: Region) -> Region {
   widest
 }
 
+spec fn covers(rows: [Row], condition: Condition) -> Bool {
+  every ticket: Ticket {
+    if selected(condition, ticket) { meets_any(rows, ticket) }
+  }
+}
+
 // Returns a ticket that the condition selects and these rows don't.
 fn Space.missed_by(self, rows: [Row]) -> Ticket? {
+  claim if result is some(ticket) { selected(@condition, ticket) } else { covers(rows, @condition) }
+
   find_ticket(:all([@condition, :negated(any_row(rows))]))
 }
 
@@ -141,10 +153,30 @@ fn Cover.add(edit self, space: Space, region: Region) {
   @cores.push(region)
 }
 
+pub spec fn is_only_row_for(rows: [Row], at: Int, ticket: Ticket) -> Bool {
+  every other, row in rows { meets(row, ticket) == (other == at) }
+}
+
+// Some ticket meets this row and no other, so the row is neither impossible nor redundant.
+pub spec fn is_needed(rows: [Row], at: Int) -> Bool {
+  any ticket: Ticket { is_only_row_for(rows, at, ticket) }
+}
+
+pub spec fn are_all_needed(rows: [Row]) -> Bool {
+  every at in 0..rows.size { is_needed(rows, at) }
+}
+
 // Drops each row whose tickets the other rows select between them.
 fn without_redundant(take rows: List<Row>) -> List<Row> {
+  claim are_all_needed(result)
+  claim every ticket: Ticket { meets_any(result, ticket) == meets_any(old rows, ticket) }
+
   var kept = rows
   for at in reverse 0..kept.size {
+    invariant at <= kept.size and every done in at..kept.size { is_needed(kept, done) }
+    invariant every ticket: Ticket { meets_any(kept, ticket) == meets_any(old rows, ticket) }
+
+    proof dropping_a_row(kept, at)
     row = kept.remove(at)
     if not is_within(any_row([row]), any_row(kept)) { kept.insert(at, row) }
   }
@@ -255,17 +287,35 @@ fn Space.fewer_than(self, rows: [Row]) -> List<Row>? {
   @with_a_row_less(rows) else @picked_from_written(rows) else @regrouped(rows, :stretch)
 }
 
+// The condition selects all of these tickets, and `merged` can put no two of them in one row.
+spec fn are_loners(space: Space, tickets: [Ticket]) -> Bool {
+  every at, ticket in tickets {
+    selected(space.condition, ticket) and every earlier in tickets[..at] {
+      space.merged(space.around(earlier), space.around(ticket)) is none
+    }
+  }
+}
+
+spec fn has_too_many_loners(space: Space) -> Bool {
+  any tickets: List<Ticket> { tickets.size > max_rows and are_loners(space, tickets) }
+}
+
 // Returns rows that cover the condition, or none as soon as it's plain that too many are needed.
 fn Space.first_pass(self) -> List<Row>? {
+  claim if result is some(rows) { covers(rows, @condition) and are_all_needed(rows) }
+  claim if result is none { has_too_many_loners(self) }
+
   var cover = Cover {}
 
   // No two of these tickets can share a row. Once there are too many, the filter can't fit, and
   // there's no need to work out what may be thousands of rows.
-  var loners = List<Region>()
+  var loners = List<Ticket>()
 
   while @missed_by(cover.rows) is some(missed) {
+    invariant are_loners(self, loners)
+
     spot = @around(missed)
-    if loners.all(loner => @merged(loner, spot) is none) { loners.push(spot) }
+    if loners.all(loner => @merged(@around(loner), spot) is none) { loners.push(missed) }
     if loners.size > max_rows { return none }
 
     cover.add(self, @alternative(missed))
@@ -276,10 +326,26 @@ fn Space.first_pass(self) -> List<Row>? {
 
 // Returns none if it finds no way to fit the condition into `max_rows` rows.
 pub fn flatten(condition: Condition) -> List<Row>? {
-  claim if result is some(rows) { rows.size <= max_rows }
+  claim if result is some(rows) { rows.size <= max_rows and are_all_needed(rows) }
+
+  // A refusal has one of two grounds: too many tickets that each need a row of their own, or too
+  // many rows that are left once the impossible and redundant ones have gone.
+  claim if result is none {
+    has_too_many_loners(Space(condition))
+      or (Space.fewer_than returned none
+        and any Space.first_pass(_) returned some(rows) {
+          rows.size > max_rows and covers(rows, condition) and are_all_needed(rows)
+        })
+  }
 
   space = Space(condition)
   var rows = try space.first_pass()
-  while rows.size > max_rows { rows = without_redundant(try space.fewer_than(rows)) }
+  spec first_size = rows.size
+  while rows.size > max_rows {
+    invariant are_all_needed(rows) and (rows.size <= max_rows or first_size > max_rows)
+
+    rows = without_redundant(try space.fewer_than(rows))
+  }
+
   rows
 }

@@ -19,10 +19,8 @@ pub fn find_ticket(condition: Condition) -> Ticket? {
 
 // Says whether `outer` selects every ticket that `inner` does.
 pub fn is_within(inner: Condition, outer: Condition) -> Bool {
-  claim if result {
-    every ticket: Ticket {
-      if selected(inner, ticket) { selected(outer, ticket) }
-    }
+  claim result == every ticket: Ticket {
+    if selected(inner, ticket) { selected(outer, ticket) }
   }
 
   find_ticket(:all([inner, :negated(outer)])) is none
