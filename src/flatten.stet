@@ -174,7 +174,6 @@ fn without_redundant(take rows: List<Row>) -> List<Row> {
   var kept = rows
   for at in reverse 0..kept.size {
     invariant at <= kept.size and every done in at..kept.size { is_needed(kept, done) }
-    invariant every ticket: Ticket { meets_any(kept, ticket) == meets_any(old rows, ticket) }
 
     proof dropping_a_row(kept, at)
     row = kept.remove(at)

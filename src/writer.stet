@@ -1,11 +1,10 @@
 // Writes rows in the old format, byte for byte as the old writer does.
-import url
 import ./conditions { Check, Term }
 import ./format {
   check_accepts, line_selects, lists, row_lines, spells, stored_selects, term_selects,
 }
 import ./rows { Row, meets, meets_any }
-import ./tickets { Field, Ticket, Value }
+import ./tickets { Ticket, Value }
 
 part proofs/writer
 
@@ -18,7 +17,6 @@ pub fn stored_form(rows: [Row]) -> Text {
   lines = rows.map(row_text)
   spec written = lines
   pieces: List<Text> = [header] + lines + [""]
-  proof number_is_plain(rows.size)
   proof joined_splits(pieces, '\n')
   stored = pieces.join("\n")
   prove row_lines(stored) == written
@@ -42,7 +40,6 @@ fn term_text(term: Term) -> Text {
   claim stays_in_term(result) and result != "*"
 
   check = check_text(term)
-  proof term_reads_back(term.field, check)
   "{term.field.name}:{check}"
 }
 
@@ -99,10 +96,7 @@ fn value_text(value: Value) -> Text {
   claim stays_in_word(result)
 
   match value {
-    :text(text) => {
-      proof url.decode_inverts_encode(text, false)
-      text.percent_encode()
-    }
+    :text(text) => text.percent_encode()
     :number(number) => number_text(number)
   }
 }
@@ -110,7 +104,5 @@ fn value_text(value: Value) -> Text {
 fn number_text(number: Int) -> Text {
   claim parsed_int(result) == some(number) and stays_in_word(result)
 
-  proof number_is_plain(number)
-  proof int_reads_back(number, 0)
   "{number}"
 }

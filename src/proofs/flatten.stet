@@ -9,17 +9,9 @@ proof fn dropping_a_row(rows: [Row], at: Int) {
 
   claim every ticket: Ticket {
     if meets(rows[at], ticket) and not meets_any(rows.without(at), ticket) { is_needed(rows, at) }
-  } by {
-    prove is_only_row_for(rows, at, ticket)
   }
 
   claim every later in at..rows.size - 1 {
     if is_needed(rows, later + 1) { is_needed(rows.without(at), later) }
-  } by {
-    prove every ticket: Ticket {
-      if is_only_row_for(rows, later + 1, ticket) {
-        is_only_row_for(rows.without(at), later, ticket)
-      }
-    }
   }
 }

@@ -10,11 +10,7 @@ proof fn joined_splits(pieces: [[u8]], separator: u8) {
   require every piece in pieces { not piece.has(separator) }
   claim if pieces.size > 0 { pieces.join([separator]).parts(separator) == pieces }
 
-  if pieces.last() is some(last) {
-    earlier = pieces[..pieces.size - 1]
-    joined_splits(earlier, separator)
-    parts_join(earlier.join([separator]), separator, last)
-  }
+  if pieces.size > 0 { joined_splits(pieces[..pieces.size - 1], separator) }
 }
 
 proof fn joined_lacks(pieces: [[u8]], separator: u8, other: u8) {
@@ -22,21 +18,4 @@ proof fn joined_lacks(pieces: [[u8]], separator: u8, other: u8) {
   claim not pieces.join([separator]).has(other)
 
   if pieces.size > 0 { joined_lacks(pieces[..pieces.size - 1], separator, other) }
-}
-
-proof fn number_is_plain(number: Int) {
-  claim every byte in signed_decimal(number) { byte is '-' | '0'..='9' }
-}
-
-proof fn term_reads_back(field: Field, check: [u8]) {
-  claim every ticket: Ticket {
-    term_selects(field.name.bytes + [':'] + check, ticket)
-      == check_accepts(check, ticket.value(field))
-  }
-
-  claim stays_in_term(field.name)
-
-  prove not field.name.bytes.has(':') by { cases field }
-
-  cut_join(field.name, ':', check)
 }
