@@ -1,17 +1,10 @@
 # Notes
 
 ## Open questions
-SPEC.md is a brief. These are the choices that the owner should confirm.
-
-- **No old module was supplied.** It's written here, as legacy/saved_filters.py, and it fixes the
-  format, the ticket's fields and the limit of 8 rows. If the help desk's real module differs, the
-  writer and the table of fields have to follow it.
-- **What does `not` do with a blank field?** It's plain negation. No comparison holds on a blank
-  field, so `not (priority < 3)` selects tickets with no priority, and `priority >= 3` doesn't.
-- **What if a flat filter has redundant or impossible rows?** The exact bytes win: if it fits, it's
-  stored as it was written. One with too many rows, which the old writer refuses, is flattened.
-- **Must the rows be the fewest possible?** Taken as no, since finding those is NP-hard. "Still
-  needs too many rows" means after merging and dropping.
+- **May rule 6 give way to a limit on the search?** When rows make each other redundant, choosing
+  which to drop is as hard as finding the fewest rows, which isn't required. So the search gives up
+  after a fixed number of tries, and a filter that some choice would fit can still be refused. One
+  that is: the 17 names of the last test in src/flatten.tests, put inside `status = "open" and (…)`.
 
 ## Rules that must always hold
 1. A stored filter selects the same tickets as my condition, including those with blank fields.
@@ -22,6 +15,10 @@ SPEC.md is a brief. These are the choices that the owner should confirm.
 6. Impossible and redundant rows, and ranges that could be merged, don't cost me my filter.
 
 ## Other rules
+- The old module is legacy/saved_filters.py. It fixes the format, the fields and the limit of 8 rows.
+- A flat filter that fits keeps even its redundant and impossible rows. One with too many rows is
+  flattened.
+- The rows needn't be the fewest possible. "Too many rows" means after merging and dropping.
 - A condition that no ticket can meet isn't an error. Flattening gives it no rows, and the summary
   warns of a filter that has none. A flat one keeps its rows, and gets no warning.
 - Text is compared exactly, with its case and spaces. Only an empty text is a blank, so comparing a

@@ -51,29 +51,45 @@ is flat. If it fits, it's stored just as it was written, in the old writer's byt
 **Sample tickets** are CSV, with a column for `id` and one for each field. An empty cell is a blank.
 
 ## What's proved, checked and tested
-**Proved,** for the condition as it was parsed:
-- The rows that are saved select the same tickets as the condition, for every possible ticket, blank
-  fields included. For a flat filter that's proved outright. A flattened one is checked on every
-  run, by a search that's proved to miss no ticket, and the command would stop without saving.
-- What's saved is all of those rows, and there are at most 8.
-- A filter that's found to be flat, and fits, keeps the rows that were found in it.
-- Nothing is saved until the old reader has loaded those very bytes, and its answer for each sample
-  is the condition's.
+The rules are numbered as in NOTES.md. The proofs start from the condition and the samples as they
+were parsed from the files that you named. They don't show that a run ends, or that it never panics.
 
-**Only tested:**
-- Reading conditions and CSV, passing tickets to Python, and the old module itself.
-- Recognizing a flat filter, turning rows into bytes, and that a flat filter's bytes are the old
-  writer's. Generated filters go through both writers.
-- That each term means to the old reader what it means in the proofs. The real reader is compared
-  with generated conditions.
-- That flattening finds rows that fit, and leaves none that's impossible or redundant. It doesn't
-  always find the fewest, so a filter that could be squeezed in may on rare occasions be refused.
-- That a refusal, a kill, a power cut or a failing disk leaves the earlier file or the whole new one.
+**Proved**
+1. The saved bytes select the same tickets as the condition, for every possible ticket, blank fields
+   included. What bytes mean is taken from src/format.stet, an account of the old reader. For a flat
+   filter that fits this is proved outright, and for any other it rests on the first check below.
+2. What's saved is the whole filter, and has at most 8 rows.
+3. A flat filter that fits is never refused for its size, and the writer is given its rows, terms
+   and values as they were written, in order.
+4. Nothing is saved until the old reader has been given those very bytes and every sample, with each
+   field as it was read, and its answer for each is the condition's.
+5. The only change to any file is one save to `--out`, which a refusal or a mistake never begins.
+   The exit code is 0 just when that save succeeded.
+6. A flattened filter has no impossible or redundant row. A filter is refused only if more than 8
+   rows were left once those had gone, or if it selects nine tickets of which the merging code can
+   put no two in one row. That's no proof that other rows wouldn't fit.
+
+**Checked on every run.** If one of these failed, the command would stop without saving.
+- Flattened rows select the same tickets as the condition. The search that checks this is proved to
+  miss no ticket.
+- Each term suits its field, so that no text is stored where it would be read as a number.
+
+**Only tested**
+- Parsing conditions and CSV, the glue that carries values into Python, and the old module itself.
+- That src/format.stet is true to the old reader. The two are compared on every check of every field.
+- That a flat filter is spelled in the old writer's very bytes. Generated filters go through both
+  writers, and so does each operator of each field, with lists of 1 to 300 values.
+- That ranges are merged, and that rows that fit are found. Refusals of generated conditions on three
+  fields are compared with a slow, exact count of the rows that they need. The command's own search
+  is limited, so a filter that could be squeezed in may on rare occasions be refused.
+- That a kill, a power cut or a failing disk leaves the earlier file or the whole new one.
 
 A condition of a few dozen terms takes a fraction of a second. One with hundreds of interlocking
-terms, or thousands of alternatives, can take ten seconds or more.
+terms, or thousands of alternatives, can take ten seconds or more. One that narrowly fails to fit,
+and also lists many hundreds of values, can take minutes.
 
 ## The code
 syntax.stet parses a condition, whose meaning is in conditions.stet. flatten.stet and axis.stet
-propose rows, and filter.stet checks them with search.stet. writer.stet makes the bytes, and
-samples.stet tries them on the old reader, through old_module.stet. All are in src/.
+propose rows, and filter.stet checks them with search.stet. writer.stet makes the bytes, whose
+meaning is in format.stet, and samples.stet tries them on the old reader, through old_module.stet.
+All are in src/.
