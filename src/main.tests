@@ -118,3 +118,11 @@ test "two runs that save to one file act as if one ran after the other" with sce
     check_concurrent(command, "other --tickets tickets --out out")
   })
 }
+
+test "a comment ends with its line, in a file whose lines end with a carriage return"
+    with scenarios {
+  with_tool("status = \"open\"  # live ones\rand queue = \"billing\"\r", () => {
+    expect run_command(command).exit_code == 0
+    expect read_file("out") == "FILTER/1 1\nstatus:eq:open;queue:eq:billing\n"
+  })
+}
