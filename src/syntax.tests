@@ -1,3 +1,6 @@
+import random { Rng }
+import ./small_world { random_condition }
+
 fn term(field: Field, check: Check) -> Condition { :term(Term { field, check }) }
 
 fn problem(text: Str) -> Text {
@@ -64,4 +67,81 @@ test "damaged input is read or refused, and never panics" (position: u8, new_byt
 
 test "a file from a Windows editor is read" {
   expect parse("\u{feff}queue\r\nis blank\r\n") == term(:queue, :blank)
+}
+
+fn value_token(value: Value) -> Text {
+  match value {
+    :text(text) => "\"{text}\""
+    :number(number) => "{number}"
+  }
+}
+
+fn check_tokens(check: Check) -> List<Text> {
+  match check {
+    :blank => ["is", "blank"]
+    :not_blank => ["is", "not", "blank"]
+    :equal(value) => ["=", value_token(value)]
+    :not_equal(value) => ["!=", value_token(value)]
+    :one_of(values) => ["in", "(", values.map(value_token).join(","), ")"]
+    :none_of(values) => ["not", "in", "(", values.map(value_token).join(","), ")"]
+    :less(bound) => ["<", "{bound}"]
+    :at_most(bound) => ["<=", "{bound}"]
+    :greater(bound) => [">", "{bound}"]
+    :at_least(bound) => [">=", "{bound}"]
+  }
+}
+
+fn binding(condition: Condition) -> Int {
+  match condition {
+    :any(_) => 1
+    :all(_) => 2
+    :negated(_) | :term(_) => 3
+  }
+}
+
+// Writes a condition out, with parentheses only where it binds less tightly than `least`.
+fn tokens(condition: Condition, least: Int) -> List<Text> {
+  var words = List<Text>()
+  match condition {
+    :term(term) => words = ["{term.field.name}"] + check_tokens(term.check)
+    :negated(inner) => words = ["not"] + tokens(inner, 3)
+    :all(parts) | :any(parts) => for at, part in parts {
+      if at > 0 {
+        words.push(if condition is :all(_) { "and" } else { "or" })
+      }
+
+      words += tokens(part, binding(condition) + 1)
+    }
+  }
+
+  if binding(condition) < least { ["("] + words + [")"] } else { words }
+}
+
+// Spreads a condition over lines, some of which end with a comment.
+fn laid_out(edit rng: Rng, condition: Condition, line_end: Str) -> Text {
+  comments = ["", "#", " # or true", " # a \"quote # (é"]
+  var text = ""
+  for token in tokens(condition, 0) {
+    text.add(token)
+    text.add(if rng.below(4) > 0 { " " } else { "{comments[rng.below(comments.size)]}{line_end}" })
+  }
+
+  text
+}
+
+test "a condition is read whole, whatever its comments and line ends" (seed: u64) {
+  var rng = random.new(seed)
+  condition = random_condition(edit rng, 3)
+  for line_end in ["\n", "\r\n", "\r"] {
+    expect parse(laid_out(edit rng, condition, line_end)) == condition
+  }
+}
+
+test "where only some editors would end a line, a condition is read whole or refused" (seed: u64) {
+  var rng = random.new(seed)
+  condition = random_condition(edit rng, 1)
+  for line_end in ["\u{b}", "\u{c}", "\u{85}", "\u{2028}", "\u{2029}"] {
+    parsed = parse(laid_out(edit rng, condition, line_end)) catch _ { continue }
+    expect parsed == condition
+  }
 }
