@@ -22,7 +22,9 @@
 - A condition that no ticket can meet isn't an error. Flattening gives it no rows, and the summary
   warns of a filter that has none. A flat one keeps its rows, and gets no warning.
 - Text is compared exactly, with its case and spaces. Only an empty text is a blank, so comparing a
-  field with `""` is refused. Text in a condition can't span lines.
+  field with `""` is refused. Text in a condition can't hold a line feed.
+- A comment ends at LF or CR. One that holds any other line break, such as U+2028, is refused, since
+  editors differ on whether the line ends there.
 - Numbers are whole and fit in 64 bits. They may be negative.
 - A condition may nest 999 levels deep, counting each parenthesis and each `not`.
 - A range is never spelled out as a list to save a row, so `replies < 3 or replies > 9` takes two.

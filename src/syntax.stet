@@ -7,19 +7,46 @@ import ./tickets { Field, Value }
 const word_letters = ascii_set_where(c => c is 'a'..='z' | 'A'..='Z' | '0'..='9' | '_')
 const number_letters = ascii_set_where(c => word_letters.has(c) or c is '-' | '.')
 const text_stops = ascii_set("\"\\\n")
+const line_ends = ascii_set("\n\r")
+
+// Some editors show these as the end of a line, and others don't.
+const doubtful_breaks: List<Text> = ["\u{b}", "\u{c}", "\u{85}", "\u{2028}", "\u{2029}"]
 
 pub fn parse(text: Str) -> Condition {
   // Some Windows editors begin a file with a byte-order mark.
-  var input = scan.new(text.trim_prefix("\u{feff}"), scan.Comments { line: "#" })
+  var input = scan.new(text.trim_prefix("\u{feff}"))
   condition = parse_any(edit input) catch TooDeep(_) {
     fail input.error("the condition is nested too deeply")
   }
 
+  skip_comments(edit input)
   if input.skip_to_token() is not none { fail input.error("expected 'and', 'or' or the end") }
   condition
 }
 
+// The scanner's own comments won't do, since they end only at LF.
+fn skip_comments(edit input: Scanner) {
+  while input.eat_token("#") {
+    start = input.offset()
+    comment = input.eat_until_one_of(line_ends)
+    if doubtful_breaks.any(mark => comment.contains(mark)) {
+      fail input.error_at(start, "the comment has an unusual line break, so use an ordinary one")
+    }
+  }
+}
+
+fn eat_sign(edit input: Scanner, sign: Str) -> Bool {
+  skip_comments(edit input)
+  input.eat_token(sign)
+}
+
+fn expect_sign(edit input: Scanner, sign: Str) {
+  skip_comments(edit input)
+  input.expect_token(sign)
+}
+
 fn eat_keyword(edit input: Scanner, keyword: Str) -> Bool {
+  skip_comments(edit input)
   input.eat_keyword(keyword, word_letters)
 }
 
@@ -47,9 +74,9 @@ fn parse_operand(edit input: Scanner) -> Condition {
   if eat_keyword(edit input, "not") { return :negated(parse_operand(edit input)) }
   if eat_keyword(edit input, "true") { return :all([]) }
   if eat_keyword(edit input, "false") { return :any([]) }
-  if input.eat_token("(") {
+  if eat_sign(edit input, "(") {
     inner = parse_any(edit input)
-    input.expect_token(")")
+    expect_sign(edit input, ")")
     return inner
   }
 
@@ -60,6 +87,7 @@ fn parse_operand(edit input: Scanner) -> Condition {
 }
 
 fn token_start(edit input: Scanner) -> Size {
+  skip_comments(edit input)
   _ = input.skip_to_token()
   input.offset()
 }
@@ -85,22 +113,22 @@ fn parse_check(edit input: Scanner, field: Field) -> Check {
   }
 
   if eat_keyword(edit input, "in") { return :one_of(parse_list(edit input, field)) }
-  if input.eat_token("=") { return :equal(parse_value(edit input, field)) }
-  if input.eat_token("!=") { return :not_equal(parse_value(edit input, field)) }
+  if eat_sign(edit input, "=") { return :equal(parse_value(edit input, field)) }
+  if eat_sign(edit input, "!=") { return :not_equal(parse_value(edit input, field)) }
   if field.kind == :text { fail input.error("expected =, !=, 'in', 'not in' or 'is'") }
 
-  if input.eat_token("<=") { return :at_most(parse_number(edit input)) }
-  if input.eat_token("<") { return :less(parse_number(edit input)) }
-  if input.eat_token(">=") { return :at_least(parse_number(edit input)) }
-  if input.eat_token(">") { return :greater(parse_number(edit input)) }
+  if eat_sign(edit input, "<=") { return :at_most(parse_number(edit input)) }
+  if eat_sign(edit input, "<") { return :less(parse_number(edit input)) }
+  if eat_sign(edit input, ">=") { return :at_least(parse_number(edit input)) }
+  if eat_sign(edit input, ">") { return :greater(parse_number(edit input)) }
   fail input.error("expected =, !=, <, <=, >, >=, 'in', 'not in' or 'is'")
 }
 
 fn parse_list(edit input: Scanner, field: Field) -> List<Value> {
-  input.expect_token("(")
+  expect_sign(edit input, "(")
   var values: List<Value> = [parse_value(edit input, field)]
-  while input.eat_token(",") { values.push(parse_value(edit input, field)) }
-  input.expect_token(")")
+  while eat_sign(edit input, ",") { values.push(parse_value(edit input, field)) }
+  expect_sign(edit input, ")")
   values
 }
 

@@ -69,6 +69,12 @@ test "a file from a Windows editor is read" {
   expect parse("\u{feff}queue\r\nis blank\r\n") == term(:queue, :blank)
 }
 
+test "an unusual line break is refused in a comment, but text may hold one" {
+  expect problem("true\nor true # a\u{2028}and false")
+    == "2:10: the comment has an unusual line break, so use an ordinary one"
+  expect parse("queue = \"#\u{2028}\r\" # b") == term(:queue, :equal(:text("#\u{2028}\r")))
+}
+
 fn value_token(value: Value) -> Text {
   match value {
     :text(text) => "\"{text}\""
