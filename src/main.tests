@@ -126,3 +126,10 @@ test "a comment ends with its line, in a file whose lines end with a carriage re
     expect read_file("out") == "FILTER/1 1\nstatus:eq:open;queue:eq:billing\n"
   })
 }
+
+test "columns that aren't needed are ignored, even if they share a name" with scenarios {
+  with_tool("true", () => {
+    write_file("tickets", "label,label," + header + "vip,late,T1,,,,,,,,\n")
+    expect run_command(command).stdout.ends_with("matches 1 of 1 sample tickets: T1\n")
+  })
+}
