@@ -22,14 +22,16 @@ fn quoted(value: Value?) -> Text {
   }
 }
 
-test "every sample is read as it was written, whatever the order of the columns" (
+test "every sample is read as it was written, whatever the other columns and their order" (
   records: List<(Text, [Cell; 7])>,
+  other_names: List<Text>,
   seed: u64,
 ) {
-  var lines: List<List<Text>> = [["subject", "id"] + Field.all.map(field => "{field.name}")]
+  others = other_names.map(name => quoted(:text("other {name}")))
+  var lines: List<List<Text>> = [others + ["id"] + Field.all.map(field => "{field.name}")]
   for (id, cells) in records {
     values = Field.all.map(field => quoted(cells[Int(field)].value(field)))
-    lines.push(["ignored", quoted(:text(id))] + values)
+    lines.push(others + [quoted(:text(id))] + values)
   }
 
   var rng = random.new(seed), order = List.filled_by(lines[0].size, at => at)
@@ -43,6 +45,11 @@ test "every sample is read as it was written, whatever the order of the columns"
       expect samples[at].ticket.value(field) == cells[Int(field)].value(field)
     }
   }
+}
+
+test "a column that's needed can't appear twice, since either could be the one that's meant" {
+  name = each(header.trim().split(',').list())
+  expect parse("{name},{header}") fails _
 }
 
 test "spaces and a zero aren't blanks, and repeated or wholly blank samples are kept" {
