@@ -30,5 +30,6 @@
 - A range is never spelled out as a list to save a row, so `replies < 3 or replies > 9` takes two.
 - A flattened filter's rows may be wider than the ones that were written, may overlap, and are in no
   promised order.
-- The samples need all eight columns, and others are ignored. A header with no tickets is allowed.
+- The samples need all eight columns, once each, and others are ignored. A header with no tickets is
+  allowed.
 - `--out` is replaced if it exists, but may not be one of the inputs.

@@ -10,12 +10,19 @@ pub data BadSamples { line: Int, message: Text }
 // Reads CSV that has a column for the id and for each field, where an empty cell is a blank. Other
 // columns are ignored, but none may be missing, or a misspelled one would pass for all blanks.
 pub fn parse(text: Str) -> List<Sample> {
-  var reader = csv.named_reader(text, ',')
-  id_column = column(reader.names, "id")
-  columns = Field.all.map(field => (field, column(reader.names, field.name)))
+  // A `named_reader` would refuse a repeated name even among the columns that are ignored.
+  var reader = csv.reader(text, ',')
+  if not reader.next() { fail BadSamples { line: 1, message: "there's no header" } }
+  width = reader.row.size
+  id_column = column(reader, "id")
+  columns = Field.all.map(field => (field, column(reader, field.name)))
 
   var samples = List<Sample>()
   while reader.next() {
+    if reader.row.size != width {
+      fail csv.ParseError { line: reader.line, kind: :wrong_cell_count }
+    }
+
     var ticket = Ticket.blank()
     for (field, at) in columns {
       ticket = ticket.changed(field, parse_cell(field, reader.row[at], reader.line))
@@ -27,9 +34,14 @@ pub fn parse(text: Str) -> List<Sample> {
   samples
 }
 
-fn column(names: [Text], name: Str) -> Size {
-  names.find_where(each => each == name)
-    else fail BadSamples { line: 1, message: "there's no column named {name}" }
+// Finds a column, while the reader is at the header.
+fn column(header: csv.Reader, name: Str) -> Size {
+  if header.row.count(each => each == name) > 1 {
+    fail BadSamples { line: header.line, message: "two columns are named {name}" }
+  }
+
+  header.row.find_where(each => each == name)
+    else fail BadSamples { line: header.line, message: "there's no column named {name}" }
 }
 
 fn parse_cell(field: Field, cell: Str, line: Int) -> Value? {

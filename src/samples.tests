@@ -49,7 +49,19 @@ test "every sample is read as it was written, whatever the other columns and the
 
 test "a column that's needed can't appear twice, since either could be the one that's meant" {
   name = each(header.trim().split(',').list())
-  expect parse("{name},{header}") fails _
+  expect parse("{name},{header}") fails BadSamples { line: 1, .. }
+}
+
+test "samples need a header, and just as many cells in each row" {
+  expect parse("") fails BadSamples { line: 1, .. }
+  expect parse(header + "T1" + ",".repeat(each(6, 8))) fails csv.ParseError {
+    line: 2,
+    kind: :wrong_cell_count,
+  }
+}
+
+test "samples from a Windows spreadsheet are read" {
+  expect parse("\u{feff}{header.trim()}\r\nT1,,,,,,,3\r\n").map(sample => sample.id) == ["T1"]
 }
 
 test "spaces and a zero aren't blanks, and repeated or wholly blank samples are kept" {
