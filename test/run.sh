@@ -37,3 +37,10 @@ cmp expected saved
 
 expect_exit 0 "$PROGRAM" --help
 expect_text out usage
+
+# A filter that was saved counts as saved, even if the summary can't be printed.
+if [ -e /dev/full ]; then
+  expect_exit 0 sh -c '"$PROGRAM" flat --tickets tickets.csv --out unannounced > /dev/full'
+  expect_text err "the filter was saved, but the summary was lost"
+  cmp expected unannounced
+fi
