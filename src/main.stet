@@ -57,6 +57,10 @@ claim before io.save(out, saved, _) {
 claim before io.save(_, _, is_durable) { is_durable }
 claim never uses files except [io.read_text, io.is_same_file, io.save]
 
+// Output that's buffered and then lost would make the runtime replace main's exit code. The cli
+// module prints only the help, in a run that saves nothing.
+claim never uses Console except [cli.read, cli.report, io.write_stdout]
+
 // Saves a nested condition as a help desk filter of a few flat rows.
 data Options {
   condition: cli.File,
