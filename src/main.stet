@@ -169,6 +169,9 @@ fn main() -> u8 {
     }
   }
 
-  Console.print(text)
+  io.write_stdout("{text}\n") catch e {
+    Log.line("flatten-filter: the filter was saved, but the summary was lost: {e.unquoted()}")
+  }
+
   0
 }
