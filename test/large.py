@@ -33,7 +33,7 @@ def run(condition):
     saved.unlink(missing_ok=True)
     pathlib.Path("condition").write_text(condition)
     command = [os.environ["PROGRAM"], "condition", "--tickets", "tickets.csv", "--out", saved]
-    return subprocess.run(command, stdout=subprocess.DEVNULL).returncode
+    return subprocess.run(command, stdout=subprocess.DEVNULL, timeout=30).returncode
 
 
 def expect_saved(condition, row_count, selects):
@@ -60,3 +60,13 @@ ranges = [
 ]
 assert run(" and ".join(f"({either})" for either in ranges)) == 1
 assert not saved.exists()
+
+
+def unowned(size):
+    """Ten teams have `size` customers each. This selects tickets that are with another team."""
+    customers = [", ".join(f'"n{team * size + at}"' for at in range(size)) for team in range(10)]
+    return " or ".join(f'customer in ({customers[team]}) and assignee != "n{team}"' for team in range(10))
+
+
+# A near miss is decided about as soon with long lists as with one name in each.
+assert run(unowned(120)) == run(unowned(1))
