@@ -1,8 +1,10 @@
 import random
+import ./conditions { Check, Term }
 import ./fewest_rows { can_fit }
 import ./old_module { OldModule, old_ticket }
 import ./small_world { all_tickets, random_condition, random_term }
 import ./syntax { parse }
+import ./tickets { Value }
 import ./writer { stored_form }
 
 // Returns the stored rows in alphabetical order, or none if the filter is refused.
@@ -120,6 +122,38 @@ test "near the limit, a filter is refused just when no eight rows would do" {
 test "two filters that the model found to be needlessly refused now fit" {
   var rng = random.new(u64(each(112, 826)))
   expect Filter.of(random_rows(edit rng, 24, 4)) is not none
+}
+
+// Puts `count` names in the place of each one in a term.
+fn multiplied(term: Term, count: Size) -> Term {
+  if term.field.kind == :number { return term }
+  check: Check = match term.check {
+    :equal(value) => :one_of(namesakes([value], count))
+    :not_equal(value) => :none_of(namesakes([value], count))
+    :one_of(values) => :one_of(namesakes(values, count))
+    :none_of(values) => :none_of(namesakes(values, count))
+    else => term.check
+  }
+
+  Term { field: term.field, check }
+}
+
+fn namesakes(values: [Value], count: Size) -> List<Value> {
+  values.flat_map(value => List.filled_by(count, at => Value.text("{value} {at}")))
+}
+
+test "long lists neither change whether a near miss fits, nor put it out of time" {
+  // Each row pairs a customer with a random mix of assignees and queues.
+  var rng = random.new(u64(each(0..6))), rows = List<Row>()
+  for at in 0..10 {
+    (assignee, queue) = (rng.below(20), rng.below(20))
+    rows += as_written(
+      parse("customer = \"{at}\" and assignee != \"{assignee}\" and queue != \"{queue}\"")
+    ) else panic("the condition is flat")
+  }
+
+  long_rows = rows.map(row => row.map(term => multiplied(term, 40)))
+  expect (Filter.of(any_row(long_rows)) is none) == (Filter.of(any_row(rows)) is none)
 }
 
 fn random_rows(edit rng: random.Rng, rows: Size, terms: Size) -> Condition {
