@@ -3,6 +3,7 @@
 //
 // Multiplying a condition out can give millions of rows, even if few are left in the end. So this
 // asks for a ticket that the rows so far miss, and adds only the row that covers it.
+import ./alike { Groups }
 import ./axis { Axis, Choice, is_part_of }
 import ./conditions { Condition, selected }
 import ./rows { Row, any_row, as_written, max_rows, meets, meets_any }
@@ -168,7 +169,7 @@ pub spec fn are_all_needed(rows: [Row]) -> Bool {
 
 // Drops each row whose tickets the other rows select between them.
 fn without_redundant(take rows: List<Row>) -> List<Row> {
-  claim are_all_needed(result)
+  claim are_all_needed(result) and result.size <= old rows.size
   claim every ticket: Ticket { meets_any(result, ticket) == meets_any(old rows, ticket) }
 
   var kept = rows
@@ -325,6 +326,21 @@ fn Space.first_pass(self) -> List<Row>? {
 
 // Returns none if it finds no way to fit the condition into `max_rows` rows.
 pub fn flatten(condition: Condition) -> List<Row>? {
+  claim if result is some(rows) { rows.size <= max_rows and are_all_needed(rows) }
+
+  // Leaving names out never makes a condition need more rows, so the same grounds hold for both.
+  claim if result is none {
+    any Groups.shortened(_, given) returned short {
+      given == condition and fitted(short) returned none
+    }
+  }
+
+  groups = Groups(condition)
+  rows = try fitted(groups.shortened(condition))
+  without_redundant(rows.map(row => groups.restored(row)))
+}
+
+fn fitted(condition: Condition) -> List<Row>? {
   claim if result is some(rows) { rows.size <= max_rows and are_all_needed(rows) }
 
   // A refusal has one of two grounds: too many tickets that each need a row of their own, or too

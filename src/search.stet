@@ -84,7 +84,7 @@ fn first_field(condition: Condition) -> Field? {
 }
 
 // Returns what's left of the condition once the field is known to have this value.
-fn assuming(condition: Condition, field: Field, value: Value?) -> Condition {
+pub fn assuming(condition: Condition, field: Field, value: Value?) -> Condition {
   claim every ticket: Ticket {
     selected(result, ticket) == selected_with(condition, ticket, field, value)
   }
