@@ -178,3 +178,25 @@ test "eight rows that are all needed still fit when cut up and mixed with imposs
   rng.shuffle(edit pieces)
   expect stored_rows(pieces.join(" or ")) == whole
 }
+
+fn quoted(letters: Str) -> List<Text> { letters.char_list().map(letter => "\"{letter}\"") }
+
+test "eight teams fit, though each of their queues is written as a row of its own" {
+  // Each letter is a name: first of the team's queues, and then of its people.
+  teams = [
+    ("adehmor", "agm"),
+    ("beglmpr", "abknor"),
+    ("el", "empq"),
+    ("acdghkop", "abegkn"),
+    ("bfkl", "bcdeghk"),
+    ("bcdfp", "cefn"),
+    ("ael", "bdkl"),
+    ("dr", "eglp"),
+  ]
+
+  rows = teams.flat_map(((queues, people)) => {
+    quoted(queues).map(queue => "queue = {queue} and assignee in ({quoted(people).join(", ")})")
+  })
+
+  expect stored_rows(rows.join(" or ")) is not none
+}

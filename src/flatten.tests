@@ -79,7 +79,8 @@ test "eight of the written rows are found, though the first pass keeps the redun
     }
   }
 
-  condition = parse(rows.join(" or "))
+  flat = rows.join(" or ")
+  condition = parse(each(flat, "status = \"open\" and ({flat})"))
   expect Space(condition).first_pass()?.size == names.size
   expect flatten(condition) is not none
 }
