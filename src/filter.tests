@@ -200,3 +200,32 @@ test "eight teams fit, though each of their queues is written as a row of its ow
 
   expect stored_rows(rows.join(" or ")) is not none
 }
+
+fn some_names(edit rng: random.Rng) -> List<Text> {
+  var names = quoted("abcdefghijklmnopqr")
+  rng.shuffle(edit names)
+  copy names[..6]
+}
+
+test "eight rows that overlap still fit, however they're split up and nested" {
+  var rng = random.new(u64(each(0..12))), parts = List<Text>()
+  shape = each(0..3)
+  for _ in 0..max_rows {
+    queues = some_names(edit rng).map(name => "queue = {name}")
+    people = "assignee in ({some_names(edit rng).join(", ")})"
+    if shape == 0 {
+      parts.push("({queues.join(" or ")}) and {people}")
+    } else {
+      parts += queues.map(queue => "{queue} and {people}")
+    }
+  }
+
+  rng.shuffle(edit parts)
+  text = if shape == 2 {
+    "priority > 2 and not ({parts.map(part => "not ({part})").join(" and ")})"
+  } else {
+    parts.join(" or ")
+  }
+
+  expect stored_rows(text) is not none
+}
