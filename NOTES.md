@@ -1,10 +1,11 @@
 # Notes
 
 ## Open questions
-- **May rule 6 give way to a limit on the search?** When rows make each other redundant, choosing
-  which to drop is as hard as finding the fewest rows, which isn't required. So the search gives up
-  after a fixed number of tries, and a filter that some choice would fit can still be refused. One
-  that is: the 17 names of the last test in src/flatten.tests, put inside `status = "open" and (…)`.
+- **May rule 6 give way to a limit on the search?** Choosing which rows to merge and drop can be as
+  hard as finding the fewest rows, which isn't required. So the search is limited, and a filter that
+  some choice would fit can still be refused. It happens if eight overlapping teams are written with
+  a row for every pair of a queue and an assignee. With a list for either field, those fit. The
+  alternative is a search with no limit, which could run for hours before it refuses.
 
 ## Rules that must always hold
 1. A stored filter selects the same tickets as my condition, including those with blank fields.

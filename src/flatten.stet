@@ -4,16 +4,14 @@
 // Multiplying a condition out can give millions of rows, even if few are left in the end. So this
 // asks for a ticket that the rows so far miss, and adds only the row that covers it.
 import ./alike { Groups }
-import ./axis { Axis, Choice, is_part_of }
+import ./axis { Axis }
 import ./conditions { Condition, selected }
-import ./rows { Row, any_row, as_written, max_rows, meets, meets_any }
+import ./regions { Region, candidates, includes }
+import ./rows { Row, any_row, max_rows, meets, meets_any }
 import ./search { find_ticket, is_within }
 import ./tickets { Field, Ticket }
 
 part proofs/flatten
-
-// The tickets that one row selects, as a choice on each field's axis.
-type Region = List<Choice>
 
 // A condition, with an axis for each field in the order of `Field.all`.
 type Space { condition: Condition, axes: List<Axis> }
@@ -184,14 +182,6 @@ fn without_redundant(take rows: List<Row>) -> List<Row> {
   kept
 }
 
-fn includes(region: Region, inner: Region) -> Bool {
-  for at, choice in inner {
-    if not is_part_of(choice, region[at]) { return false }
-  }
-
-  true
-}
-
 // A search that shares the tickets out among `max_rows` rows afresh, and backs out of dead ends.
 // Redundant rows can lead the first pass to rows of which no two can be replaced by one.
 type Regrouping {
@@ -204,14 +194,14 @@ type Regrouping {
 // A ticket gets its row by stretching one to reach it, or by picking one of some given rows.
 type Method = stretch | pick(List<Region>)
 
-// The search could take exponential time, so it gives up after trying this many rows.
+// The search could take exponential time, so it gives up after this many tries to cover a spot.
 const max_tries = 50_000
 
 // Returns each way to cover a spot, as the position of a core, or of a new one, and what it
 // becomes.
 fn Regrouping.ways(edit self, space: Space, cores: [Region], spot: Region) -> List<(Int, Region)> {
   if @method is :pick(regions) {
-    @tries += regions.size
+    @tries += 1
     if cores.size == max_rows { return [] }
     return regions.filter(region => includes(region, spot)).map(region => (cores.size, region))
   }
@@ -271,20 +261,17 @@ fn Space.regrouped(self, rows: [Row], take method: Method) -> List<Row>? {
   cores.map(core => @row(@widened(core)))
 }
 
-// Looks among the rows of a flat condition for a few that make all the others redundant.
-fn Space.picked_from_written(self, rows: [Row]) -> List<Row>? {
-  regions = (try as_written(@condition)).map(row => @axes.map(axis => {
-    axis.choose(value => row.all(term => term.field != axis.field or term.check.accepts(value)))
-  }))
-
-  @regrouped(rows, :pick(regions))
+// Looks among the condition's own rows, multiplied out and merged, for a few that make all the
+// others redundant.
+fn Space.picked(self, rows: [Row]) -> List<Row>? {
+  @regrouped(rows, :pick(try candidates(@condition, @axes)))
 }
 
 // Looks for fewer rows than these, of which none is redundant.
 fn Space.fewer_than(self, rows: [Row]) -> List<Row>? {
   // Trying every pair is slow, and seldom saves more than a few rows, so it's kept for near misses.
-  if rows.size > 2 * max_rows { return @picked_from_written(rows) }
-  @with_a_row_less(rows) else @picked_from_written(rows) else @regrouped(rows, :stretch)
+  if rows.size > 2 * max_rows { return @picked(rows) }
+  @with_a_row_less(rows) else @picked(rows) else @regrouped(rows, :stretch)
 }
 
 // The condition selects all of these tickets, and `merged` can put no two of them in one row.
