@@ -70,3 +70,7 @@ def unowned(size):
 
 # A near miss is decided about as soon with long lists as with one name in each.
 assert run(unowned(120)) == run(unowned(1))
+
+# Each of these customers has an owner, and no two are treated alike. No eight rows can tell more
+# than 70 such customers apart, since each needs a set of rows that's within no other's.
+assert run(" or ".join(f'customer = "n{at}" and assignee != "n{at}"' for at in range(150))) == 1
