@@ -2,6 +2,7 @@
 """Runs the built program on large inputs, and checks what it saved with the old module alone."""
 
 import csv
+import itertools
 import os
 import pathlib
 import random
@@ -71,6 +72,7 @@ def unowned(size):
 # A near miss is decided about as soon with long lists as with one name in each.
 assert run(unowned(120)) == run(unowned(1))
 
-# Each of these customers has an owner, and no two are treated alike. No eight rows can tell more
-# than 70 such customers apart, since each needs a set of rows that's within no other's.
-assert run(" or ".join(f'customer = "n{at}" and assignee != "n{at}"' for at in range(150))) == 1
+# Each of these names rules out one in another field, as a customer might their owner. No eight rows
+# can tell more than 70 such names apart, since each needs a set of rows that's within no other's.
+for field, other in itertools.permutations(["status", "assignee", "customer"], 2):
+    assert run(" or ".join(f'{field} = "n{at}" and {other} != "n{at}"' for at in range(150))) == 1
