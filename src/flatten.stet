@@ -65,7 +65,11 @@ fn Space.around(self, ticket: Ticket) -> Region {
 }
 
 // Says whether the condition selects every ticket in the region.
-fn Space.allows(self, region: Region) -> Bool { is_within(any_row([@row(region)]), @condition) }
+fn Space.allows(self, region: Region) -> Bool {
+  // The search takes fields in the order of the terms, and a narrow one leaves it the least to do.
+  row = @row(region).sorted_by(term => region[Int(term.field)].count(is_chosen => is_chosen))
+  is_within(any_row([row]), @condition)
+}
 
 // Returns the smallest region that includes both.
 fn Space.spanning(self, left: Region, right: Region) -> Region {
