@@ -161,6 +161,16 @@ fn main() -> u8 {
   claim if io.save called { result == 0 or (result == 2 and io.save failed _) }
   claim io.save.calls.size <= 1
 
+  // Once both inputs have been read, only a filter's size or the old reader can stop the save.
+  claim if result == 1 { Filter.of returned none }
+  claim after read_samples(_) returned _ {
+    io.save called or Filter.of returned none or samples.compare failed _
+  }
+
+  claim before Filter.of(given) {
+    any read_condition(_) returned condition { given == condition }
+  }
+
   options = cli.read<Options>("flatten-filter") catch e { return cli.report(e) }
   text = run(options) catch e {
     return match e {
