@@ -6,6 +6,12 @@
   some choice would fit can still be refused. It happens if eight overlapping teams are written with
   a row for every pair of a queue and an assignee. With a list for either field, those fit. The
   alternative is a search with no limit, which could run for hours before it refuses.
+- **Should a flat filter that no ticket can meet get a warning?** `priority > 3 and priority < 2` is
+  saved as it's written with none, while the same mistake in a nested condition gets one. The
+  alternative is to warn of both, which would change no saved bytes.
+- **May a short range be spelled out to save a row?** It isn't now, so `replies < 3 or replies > 6`
+  takes two rows where `replies not in (3, 4, 5, 6)` takes one, and that can get a filter refused.
+  The alternative is to spell out ranges up to some length, which the owner would have to choose.
 
 ## Rules that must always hold
 1. A stored filter selects the same tickets as my condition, including those with blank fields.
@@ -33,4 +39,5 @@
   promised order.
 - The samples need all eight columns, once each, and others are ignored. A header with no tickets is
   allowed.
+- If the summary can't be printed after a save, that's reported, and the exit code is still 0.
 - `--out` is replaced if it exists, but may not be one of the inputs.

@@ -45,8 +45,8 @@ selects every ticket and `false` none. `#` starts a comment, and text can hold `
 term or a group selects all that it doesn't. So `not priority < 3` takes in tickets with no
 priority, and costs a second row, while `priority >= 3` leaves them out.
 
-**Flat filters.** A condition that doesn't negate a term or a group, and has no `or` inside an `and`,
-is flat. If it fits, it's stored just as it was written, in the old writer's bytes.
+**Flat filters.** A condition that doesn't negate a term or a group, and has no `or` or `false` inside
+an `and`, is flat. If it fits, it's stored just as it was written, in the old writer's bytes.
 
 **Sample tickets** are CSV, with a column for `id` and one for each field. An empty cell is a blank.
 
@@ -64,10 +64,12 @@ were parsed from the files that you named. They don't show that a run ends, or t
 4. Nothing is saved until the old reader has been given those very bytes and every sample, with each
    field as it was read, and its answer for each is the condition's.
 5. The only change to any file is one save to `--out`, which a refusal or a mistake never begins.
-   The exit code is 0 just when that save succeeded.
-6. A flattened filter has no impossible or redundant row. A filter is refused only if more than 8
-   rows were left once those had gone, or if it selects nine tickets of which the merging code can
-   put no two in one row. That's no proof that other rows wouldn't fit.
+   Once both inputs are read, only the filter's size or the old reader can stop it. Apart from
+   `--help`, the exit code is 0 just when that save succeeded.
+6. A flattened filter has no impossible or redundant row. A filter is refused for its size only if
+   one set of rows for it had more than 8 once those had gone, or if it selects nine tickets of
+   which the merging code can put no two in one row. Both are judged with some names left out of its
+   lists, as long lists are shortened first. That's no proof that other rows wouldn't fit.
 
 **Checked on every run.** If one of these failed, the command would stop without saving.
 - Flattened rows select the same tickets as the condition. The search that checks this is proved to
@@ -76,20 +78,22 @@ were parsed from the files that you named. They don't show that a run ends, or t
 
 **Only tested**
 - Parsing conditions and CSV, the glue that carries values into Python, and the old module itself.
+  The comparison on samples can't catch a misread condition, since both sides start from it.
 - That src/format.stet is true to the old reader. The two are compared on every check of every field.
 - That a flat filter is spelled in the old writer's very bytes. Generated filters go through both
   writers, and so does each operator of each field, with lists of 1 to 300 values.
 - That ranges are merged, and that rows that fit are found. Refusals of generated conditions on three
-  fields are compared with a slow, exact count of the rows that they need. The command's own search
-  is limited, so a filter that could be squeezed in may on rare occasions be refused.
+  fields are compared with a slow, exact count of the rows that they need. Eight overlapping rows
+  have to fit however they're split up in one field. The command's own search is limited, so a
+  filter that could be squeezed in may still be refused. NOTES.md has an example.
 - That a kill, a power cut or a failing disk leaves the earlier file or the whole new one.
 
-A condition of a few dozen terms takes a fraction of a second. One with hundreds of interlocking
-terms, or thousands of alternatives, can take ten seconds or more. One that narrowly fails to fit,
-and also lists many hundreds of values, can take minutes.
+A condition of a few dozen terms usually takes under a second, even if it lists a thousand names.
+One with a few hundred alternatives that are all different can take several seconds, and one with
+thousands can take minutes.
 
 ## The code
-syntax.stet parses a condition, whose meaning is in conditions.stet. flatten.stet and axis.stet
-propose rows, and filter.stet checks them with search.stet. writer.stet makes the bytes, whose
-meaning is in format.stet, and samples.stet tries them on the old reader, through old_module.stet.
-All are in src/.
+syntax.stet parses a condition, whose meaning is in conditions.stet. flatten.stet proposes rows,
+with alike.stet, axis.stet and regions.stet, and filter.stet checks them with search.stet.
+writer.stet makes the bytes, whose meaning is in format.stet, and samples.stet tries them on the old
+reader, through old_module.stet. All are in src/.
