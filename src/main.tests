@@ -65,6 +65,34 @@ test "a filter that selects nothing is saved with a warning" with scenarios {
   )
 }
 
+test "a flat filter that no ticket can meet is saved as written, with a warning" with scenarios {
+  no_matches = "the old reader agrees, and matches 0 of 3 sample tickets\n"
+  with_tool("priority > 3 and priority < 2", () => {
+    expect_saved(
+      "FILTER/1 1\npriority:gt:3;priority:lt:2\n",
+      "saved 1 row: no ticket can meet this condition\n{no_matches}",
+    )
+
+    write_file(
+      "condition",
+      `assignee is blank and assignee != "bot" or replies > 4 and replies < 5`,
+    )
+    expect_saved(
+      "FILTER/1 2\nassignee:blank;assignee:ne:bot\nreplies:gt:4;replies:lt:5\n",
+      "saved 2 rows: no ticket can meet this condition\n{no_matches}",
+    )
+  })
+}
+
+test "there's no warning if one row can be met, though no sample meets it" with scenarios {
+  with_tool(`status = "open" and status = "new" or queue = "sales"`, () => {
+    expect_saved(
+      "FILTER/1 2\nstatus:eq:open;status:eq:new\nqueue:eq:sales\n",
+      "saved 2 rows\nthe old reader agrees, and matches 0 of 3 sample tickets\n",
+    )
+  })
+}
+
 test "eight rows fit, and nine are refused whole" with scenarios {
   with_tool(separate_rows(9), () => {
     expect_refused(1, "nothing was saved: the filter still needs more than 8 rows")
