@@ -111,11 +111,17 @@ fn read_samples(file: Path) -> List<Sample> {
 
 fn listed(ids: [Text]) -> Text { printf.replace_control_chars(ids.join(", ")) }
 
-fn summary(row_count: Size, sample_count: Size, matched: [Text]) -> Text {
-  rows = row_count.with_noun("row", "rows")
-  warning = if row_count == 0 { ": no ticket can meet this condition" } else { "" }
+// Returns what ends the summary's first line.
+fn warning(filter: Filter) -> Str {
+  claim result.is_empty() == any ticket: Ticket { selected(filter.condition, ticket) }
+
+  if filter.rows.is_empty() { ": no ticket can meet this condition" } else { "" }
+}
+
+fn summary(filter: Filter, sample_count: Size, matched: [Text]) -> Text {
+  rows = filter.rows.size.with_noun("row", "rows")
   ids = if matched.is_empty() { "" } else { ": {listed(matched)}" }
-  "saved {rows}{warning}\n"
+  "saved {rows}{warning(filter)}\n"
     + "the old reader agrees, and matches {matched.size} of {sample_count} sample tickets{ids}"
 }
 
@@ -148,7 +154,7 @@ fn run(options: Options) -> Text {
   }
 
   io.save(out, stored)
-  summary(filter.rows.size, tickets.size, matched)
+  summary(filter, tickets.size, matched)
 }
 
 fn report(problem: Problem, message: Str) -> u8 {
