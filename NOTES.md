@@ -6,9 +6,6 @@
   some choice would fit can still be refused. It happens if eight overlapping teams are written with
   a row for every pair of a queue and an assignee. With a list for either field, those fit. The
   alternative is a search with no limit, which could run for hours before it refuses.
-- **Should a flat filter that no ticket can meet get a warning?** `priority > 3 and priority < 2` is
-  saved as it's written with none, while the same mistake in a nested condition gets one. The
-  alternative is to warn of both, which would change no saved bytes.
 - **May a short range be spelled out to save a row?** It isn't now, so `replies < 3 or replies > 6`
   takes two rows where `replies not in (3, 4, 5, 6)` takes one, and that can get a filter refused.
   The alternative is to spell out ranges up to some length, which the owner would have to choose.
@@ -20,14 +17,15 @@
 4. Nothing is saved unless the old reader loads it and agrees with my condition on every sample.
 5. A refusal, a mistake or a crash leaves the filter that I saved before as it was.
 6. Impossible and redundant rows, and ranges that could be merged, don't cost me my filter.
+7. I'm warned that no ticket can meet a saved filter just when none can.
 
 ## Other rules
 - The old module is legacy/saved_filters.py. It fixes the format, the fields and the limit of 8 rows.
 - A flat filter that fits keeps even its redundant and impossible rows. One with too many rows is
   flattened.
 - The rows needn't be the fewest possible. "Too many rows" means after merging and dropping.
-- A condition that no ticket can meet isn't an error. Flattening gives it no rows, and the summary
-  warns of a filter that has none. A flat one keeps its rows, and gets no warning.
+- A condition that no ticket can meet isn't an error. Flattening gives it no rows, and a flat one
+  that fits keeps its rows.
 - Text is compared exactly, with its case and spaces. Only an empty text is a blank, so comparing a
   field with `""` is refused. Text in a condition can't hold a line feed.
 - A comment ends at LF or CR. One that holds any other line break, such as U+2028, is refused, since

@@ -48,6 +48,10 @@ priority, and costs a second row, while `priority >= 3` leaves them out.
 **Flat filters.** A condition that doesn't negate a term or a group, and has no `or` or `false` inside
 an `and`, is flat. If it fits, it's stored just as it was written, in the old writer's bytes.
 
+**Filters that nothing can meet** are saved too, but the first line then ends with a warning, as in
+`saved 1 row: no ticket can meet this condition`. That's about every possible ticket, and not just the
+samples.
+
 **Sample tickets** are CSV, with a column for `id` and one for each field. An empty cell is a blank.
 
 ## What's proved, checked and tested
@@ -70,6 +74,7 @@ were parsed from the files that you named. They don't show that a run ends, or t
    one set of rows for it had more than 8 once those had gone, or if it selects nine tickets of
    which the merging code can put no two in one row. Both are judged with some names left out of its
    lists, as long lists are shortened first. That's no proof that other rows wouldn't fit.
+7. The warning is chosen just when no possible ticket meets the condition. Printing it is only tested.
 
 **Checked on every run.** If one of these failed, the command would stop without saving.
 - Flattened rows select the same tickets as the condition. The search that checks this is proved to

@@ -13,6 +13,7 @@ import ./filter { Filter }
 import ./format { row_lines, stored_selects }
 import ./rows { max_rows }
 import ./samples { BadSamples, Disagreement, Sample, old_reader_agreed }
+import ./search { can_be_met }
 import ./syntax
 import ./tickets { Ticket }
 import ./writer
@@ -115,7 +116,7 @@ fn listed(ids: [Text]) -> Text { printf.replace_control_chars(ids.join(", ")) }
 fn warning(filter: Filter) -> Str {
   claim result.is_empty() == any ticket: Ticket { selected(filter.condition, ticket) }
 
-  if filter.rows.is_empty() { ": no ticket can meet this condition" } else { "" }
+  if filter.rows.any(can_be_met) { "" } else { ": no ticket can meet this condition" }
 }
 
 fn summary(filter: Filter, sample_count: Size, matched: [Text]) -> Text {

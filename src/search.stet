@@ -1,5 +1,6 @@
 // Answers questions about all possible tickets, by looking for one that a condition selects.
-import ./conditions { Check, Condition, selected }
+import ./conditions { Check, Condition, Term, selected }
+import ./rows { Row, meets }
 import ./tickets { Field, Ticket, Value }
 
 part proofs/search
@@ -24,6 +25,72 @@ pub fn is_within(inner: Condition, outer: Condition) -> Bool {
   }
 
   find_ticket(:all([inner, :negated(outer)])) is none
+}
+
+// Says whether any ticket meets the row. `find_ticket` would go through a list once for each of its
+// values, but a row's fields don't depend on each other, so each list is read just once here.
+pub fn can_be_met(row: Row) -> Bool {
+  claim result == any ticket: Ticket { meets(row, ticket) }
+
+  spec var example = Ticket.blank()
+  for at, field in Field.all {
+    invariant every term in row {
+      if Field.all[..at].has(term.field) { term.selects(example) }
+    }
+
+    [value, ..] = passing_values(row, field) else return false
+    spec example = example.changed(field, value)
+  }
+
+  prove meets(row, example)
+  true
+}
+
+// Returns the field's stand-ins that pass all of the row's checks of it.
+fn passing_values(row: Row, field: Field) -> List<Value?> {
+  claim every value in result { fits(field, value) and passes(row, field, value) }
+  claim if result.is_empty() {
+    every ticket: Ticket { not meets(row, ticket) }
+  }
+
+  condition = Condition.all(row.map(term => Condition.term(term)))
+  candidates = stand_ins(condition, field)
+  var values = Set.of(candidates)
+  for at, term in row {
+    invariant every value: Value? {
+      values.has(value) == (candidates.has(value) and passes(row[..at], field, value))
+    }
+
+    if term.field == field { keep_accepted(edit values, term.check) }
+  }
+
+  prove every ticket: Ticket {
+    if meets(row, ticket) { not values.is_empty() }
+  } by {
+    if candidates.first_where(
+      value => are_alike(named(condition, field), ticket.value(field), value)
+    ) is some(value) {
+      alike_values(condition, ticket, field, value)
+      prove if meets(row, ticket) { passes(row, field, value) and values.has(value) }
+    }
+  }
+
+  values.keys()
+}
+
+fn keep_accepted(edit values: Set<Value?>, check: Check) {
+  claim every value: Value? {
+    values.has(value) == ((old values).has(value) and check.accepts(value))
+  }
+
+  match check {
+    :one_of(wanted) => values = Set.of(wanted.map(value => some(value))).intersection(values)
+    :not_equal(_) | :none_of(_) => {
+      values.swap_remove(none)
+      for unwanted in operands(check) { values.swap_remove(unwanted) }
+    }
+    else => values.retain(value => check.accepts(value))
+  }
 }
 
 // Tries each kind of value for one field, and then searches what's left of the condition, so it

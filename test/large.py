@@ -30,15 +30,15 @@ with open("tickets.csv", "w", newline="") as file:
 saved = pathlib.Path("saved")
 
 
-def run(condition):
+def run(condition, tickets_file="tickets.csv"):
     saved.unlink(missing_ok=True)
     pathlib.Path("condition").write_text(condition)
-    command = [os.environ["PROGRAM"], "condition", "--tickets", "tickets.csv", "--out", saved]
-    return subprocess.run(command, stdout=subprocess.DEVNULL, timeout=30).returncode
+    command = [os.environ["PROGRAM"], "condition", "--tickets", tickets_file, "--out", saved]
+    return subprocess.run(command, capture_output=True, text=True, timeout=30)
 
 
 def expect_saved(condition, row_count, selects):
-    assert run(condition) == 0
+    assert run(condition).returncode == 0
     rows = saved_filters.loads(saved.read_bytes())
     assert len(rows) == row_count, rows
     assert all(saved_filters.matches(rows, ticket) == selects(ticket) for ticket in tickets)
@@ -50,6 +50,13 @@ any_name = " or ".join(f'customer = "{name}"' for name in sorted(names))
 expect_saved(any_name, 1, lambda ticket: ticket["customer"] in names)
 expect_saved(f"not ({any_name})", 2, lambda ticket: ticket["customer"] not in names)
 
+# Whether a flat filter can be met is decided without going through its lists again and again.
+pathlib.Path("header.csv").write_text(",".join(["id", *saved_filters.FIELDS]) + "\n")
+listed = ", ".join(f'"n{at}"' for at in range(200_000))
+for more, warning in [("", ": no ticket can meet this condition"), (', "z"', "")]:
+    printed = run(f"customer in ({listed}{more}) and customer not in ({listed})", "header.csv").stdout
+    assert printed.startswith(f"saved 1 row{warning}\n"), printed
+
 # The deepest nesting that's allowed, which comes to `replies > 0`.
 deep = "".join(f"replies > {at} {'and' if at % 2 else 'or'} (" for at in range(999)) + "true" + ")" * 999
 expect_saved(deep, 1, lambda ticket: (ticket["replies"] or 0) > 0)
@@ -59,7 +66,7 @@ ranges = [
     " or ".join(f"{field} > {at * 10} and {field} < {at * 10 + 5}" for at in range(50))
     for field in ["priority", "age_days", "replies"]
 ]
-assert run(" and ".join(f"({either})" for either in ranges)) == 1
+assert run(" and ".join(f"({either})" for either in ranges)).returncode == 1
 assert not saved.exists()
 
 
@@ -70,9 +77,10 @@ def unowned(size):
 
 
 # A near miss is decided about as soon with long lists as with one name in each.
-assert run(unowned(120)) == run(unowned(1))
+assert run(unowned(120)).returncode == run(unowned(1)).returncode
 
 # Each of these names rules out one in another field, as a customer might their owner. No eight rows
 # can tell more than 70 such names apart, since each needs a set of rows that's within no other's.
 for field, other in itertools.permutations(["status", "assignee", "customer"], 2):
-    assert run(" or ".join(f'{field} = "n{at}" and {other} != "n{at}"' for at in range(150))) == 1
+    owners = " or ".join(f'{field} = "n{at}" and {other} != "n{at}"' for at in range(150))
+    assert run(owners).returncode == 1

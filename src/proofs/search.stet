@@ -5,6 +5,10 @@ spec fn fits(field: Field, value: Value?) -> Bool {
   if value is some(given) { field.can_hold(given) } else { true }
 }
 
+spec fn passes(row: [Term], field: Field, value: Value?) -> Bool {
+  every term in row { term.field != field or term.check.accepts(value) }
+}
+
 // Whether the condition would select the ticket if the field had this value.
 spec fn selected_with(condition: Condition, ticket: Ticket, field: Field, value: Value?) -> Bool {
   match condition {
