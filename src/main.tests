@@ -12,6 +12,7 @@ const sample_tickets = header + """
   """
 const earlier_filter = "FILTER/1 1\n*\n"
 const command = "condition --tickets tickets --out out"
+const gave_up = "nothing was saved: the search gave up without fitting the filter into 8 rows"
 
 fn with_tool(condition: Str, scene: fn()) {
   scenarios.run(
@@ -99,6 +100,37 @@ test "eight rows fit, and nine are refused whole" with scenarios {
     write_file("condition", separate_rows(8))
     expect run_command(command).stdout.starts_with("saved 8 rows\n")
   })
+}
+
+// Each letter is a name: first of a team's queues, and then of its people.
+fn row_for_each_pair(teams: [(Text, Text)]) -> Text {
+  rows = teams.flat_map(((queues, people)) => queues.char_list().flat_map(queue => {
+    people.char_list().map(person => "queue = \"{queue}\" and assignee = \"{person}\"")
+  }))
+
+  Set.of(rows).keys().sorted().join(" or ")
+}
+
+fn expect_saved_or_given_up() {
+  ran = run_command(command)
+  if ran.exit_code == 0 { return }
+  expect ran == CommandResult { exit_code: 1, stderr: "flatten-filter: {gave_up}\n" }
+  expect read_file("out") == earlier_filter
+}
+
+test "eight teams, written as 32 pairs, aren't said to need more than eight rows" with scenarios {
+  teams: List<(Text, Text)> = [
+    ("EF", "f"),
+    ("I", "a"),
+    ("CDG", "ce"),
+    ("AD", "fkt"),
+    ("IK", "jm"),
+    ("FG", "ck"),
+    ("AL", "js"),
+    ("CFJ", "ai"),
+  ]
+
+  with_tool(row_for_each_pair(teams), expect_saved_or_given_up)
 }
 
 test "nothing is saved if the old reader disagrees" with scenarios {
