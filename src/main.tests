@@ -1,4 +1,5 @@
 // These tests run the real main, and the real old module, on a simulated machine.
+import random
 import server/scenarios {
   CommandResult, check_all_or_nothing, check_concurrent, read_file, run_command, write_file,
 }
@@ -130,6 +131,18 @@ test "eight teams, written as 32 pairs, aren't said to need more than eight rows
     ("CFJ", "ai"),
   ]
 
+  with_tool(row_for_each_pair(teams), expect_saved_or_given_up)
+}
+
+fn some_letters(edit rng: random.Rng, count: Size) -> Text {
+  List.filled_by(count, _ => "{Char(u8('a' + rng.below(13)))}").join("")
+}
+
+test "no eight teams are said to need more than eight rows" with scenarios {
+  // Teams of these sizes fall on both sides of the search's limit.
+  var rng = random.new(u64(each(0..6)))
+  size = each(2, 3, 5)
+  teams = List.filled_by(8, _ => (some_letters(edit rng, size), some_letters(edit rng, size)))
   with_tool(row_for_each_pair(teams), expect_saved_or_given_up)
 }
 
