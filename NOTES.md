@@ -1,11 +1,6 @@
 # Notes
 
 ## Open questions
-- **May rule 6 give way to a limit on the search?** Choosing which rows to merge and drop can be as
-  hard as finding the fewest rows, which isn't required. So the search is limited, and a filter that
-  some choice would fit can still be refused. It happens if eight overlapping teams are written with
-  a row for every pair of a queue and an assignee. With a list for either field, those fit. The
-  alternative is a search with no limit, which could run for hours before it refuses.
 - **May a short range be spelled out to save a row?** It isn't now, so `replies < 3 or replies > 6`
   takes two rows where `replies not in (3, 4, 5, 6)` takes one, and that can get a filter refused.
   The alternative is to spell out ranges up to some length, which the owner would have to choose.
@@ -16,14 +11,16 @@
 3. A filter that's already flat, and fits, is stored as the very bytes that the old writer gives.
 4. Nothing is saved unless the old reader loads it and agrees with my condition on every sample.
 5. A refusal, a mistake or a crash leaves the filter that I saved before as it was.
-6. Impossible and redundant rows, and ranges that could be merged, don't cost me my filter.
+6. Impossible and redundant rows, and ranges that could be merged, don't cost me my filter,
+   unless the search gives up.
 7. I'm warned that no ticket can meet a saved filter just when none can.
+8. If I'm told that my filter needs more than 8 rows, it does.
 
 ## Other rules
 - The old module is legacy/saved_filters.py. It fixes the format, the fields and the limit of 8 rows.
 - A flat filter that fits keeps even its redundant and impossible rows. One with too many rows is
   flattened.
-- The rows needn't be the fewest possible. "Too many rows" means after merging and dropping.
+- The rows needn't be the fewest possible.
 - A condition that no ticket can meet isn't an error. Flattening gives it no rows, and a flat one
   that fits keeps its rows.
 - Text is compared exactly, with its case and spaces. Only an empty text is a blank, so comparing a

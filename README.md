@@ -28,7 +28,7 @@ Building needs Python 3.11 or later and a C compiler. Keep the folder that's bui
 | Exit code | Meaning |
 |-|-|
 | 0 | The filter was saved. |
-| 1 | It still needs more than 8 rows. Nothing was saved. |
+| 1 | It needs more than 8 rows, or the search gave up. Nothing was saved. |
 | 2 | An option or an input is wrong, or a file couldn't be read or written. |
 | 3 | The old reader failed, or disagreed on a sample ticket. Nothing was saved. |
 
@@ -54,6 +54,21 @@ samples.
 
 **Sample tickets** are CSV, with a column for `id` and one for each field. An empty cell is a blank.
 
+## When a filter is refused
+**"The filter still needs more than 8 rows"** means that it has been shown not to fit in any 8.
+Rewording it won't help, so ask for less, or split it into two filters.
+
+**"The search gave up without fitting the filter into 8 rows"** means that it may fit or may not. The
+search is limited, since it could otherwise run for hours:
+- It first picks among the condition's own rows. It stops multiplying them out, or merging them, once
+  there are more than 5,000.
+- If it has got the filter down to 16 rows or fewer, it also shares the tickets out among 8 afresh.
+- Each of those two stops after 50,000 tries at finding a row for a ticket.
+
+If it gives up, do some of the merging yourself. Write each group as one row with lists, such as
+`queue in ("A", "D") and assignee in ("f", "k", "t")`, and not as a row for each pair. A flat filter of
+at most 8 rows needs no search, and is always saved. If you can't get there, split it in two.
+
 ## What's proved, checked and tested
 The rules are numbered as in NOTES.md. The proofs start from the condition and the samples as they
 were parsed from the files that you named. They don't show that a run ends, or that it never panics.
@@ -73,8 +88,10 @@ were parsed from the files that you named. They don't show that a run ends, or t
 6. A flattened filter has no impossible or redundant row. A filter is refused for its size only if
    one set of rows for it had more than 8 once those had gone, or if it selects nine tickets of
    which the merging code can put no two in one row. Both are judged with some names left out of its
-   lists, as long lists are shortened first. That's no proof that other rows wouldn't fit.
+   lists, as long lists are shortened first.
 7. The warning is chosen just when no possible ticket meets the condition. Printing it is only tested.
+8. A refusal is put down to too many rows only if there are those nine tickets, or if the search that
+   shares tickets out came to its end within its limit. That no 8 rows could then do is only tested.
 
 **Checked on every run.** If one of these failed, the command would stop without saving.
 - Flattened rows select the same tickets as the condition. The search that checks this is proved to
@@ -89,8 +106,8 @@ were parsed from the files that you named. They don't show that a run ends, or t
   writers, and so does each operator of each field, with lists of 1 to 300 values.
 - That ranges are merged, and that rows that fit are found. Refusals of generated conditions on three
   fields are compared with a slow, exact count of the rows that they need. Eight overlapping rows
-  have to fit however they're split up in one field. The command's own search is limited, so a
-  filter that could be squeezed in may still be refused. NOTES.md has an example.
+  have to fit however they're split up in one field. Split up in two, they may make the search give
+  up, but mustn't be said to need more rows.
 - That a kill, a power cut or a failing disk leaves the earlier file or the whole new one.
 
 A condition of a few dozen terms usually takes under a second, even if it lists a thousand names.

@@ -7,10 +7,15 @@ import ./syntax { parse }
 import ./tickets { Value }
 import ./writer { stored_form }
 
-// Returns the stored rows in alphabetical order, or none if the filter is refused.
-fn stored_rows(text: Str) -> List<Text>? {
-  stored = stored_form((try Filter.of(parse(text))).rows)
+// Returns the stored rows in alphabetical order.
+fn stored_rows(text: Str) -> List<Text> {
+  stored = stored_form(Filter.of(parse(text)).rows)
   stored.lines()[1..].map(line => "{line}").sorted()
+}
+
+fn refusal(condition: Condition) -> Refusal? {
+  _ = Filter.of(condition) catch reason { return reason }
+  none
 }
 
 test "a nested condition is multiplied out" {
@@ -74,7 +79,7 @@ test "a filter that needs thousands of rows is refused without working them out"
     "{fields[field]} > {at * 10} and {fields[field]} < {at * 10 + 5}"
   }))
 
-  expect stored_rows(condition) is none
+  expect stored_rows(condition) fails Refusal.too_many_rows
 }
 
 test "eight rows still fit among redundant ones, in any order" (seed: u64) {
@@ -82,7 +87,7 @@ test "eight rows still fit among redundant ones, in any order" (seed: u64) {
   var rows = List.filled_by(max_rows, _ => List.filled_by(3, _ => random_term(edit rng)))
   for at in 0..max_rows { rows.push(rows[at] + [random_term(edit rng)]) }
   rng.shuffle(edit rows)
-  expect Filter.of(any_row(rows)) is not none
+  expect Filter.of(any_row(rows)) succeeds
 }
 
 test "the old reader selects just the condition's tickets, by rows that are all needed" (
@@ -90,7 +95,7 @@ test "the old reader selects just the condition's tickets, by rows that are all 
 ) {
   var rng = random.new(seed)
   condition = Condition.negated(random_condition(edit rng, 4))
-  filter = Filter.of(condition) else {
+  filter = Filter.of(condition) catch _ {
     expect not can_fit(condition, max_rows)
     return
   }
@@ -116,12 +121,12 @@ test "near the limit, a filter is refused just when no eight rows would do" {
     random_rows(edit rng, 24, 4)
   }
 
-  expect (Filter.of(condition) is not none) == can_fit(condition, max_rows)
+  expect refusal(condition) == if can_fit(condition, max_rows) { none } else { :too_many_rows }
 }
 
 test "two filters that the model found to be needlessly refused now fit" {
   var rng = random.new(u64(each(112, 826)))
-  expect Filter.of(random_rows(edit rng, 24, 4)) is not none
+  expect Filter.of(random_rows(edit rng, 24, 4)) succeeds
 }
 
 // Puts `count` names in the place of each one in a term.
@@ -153,7 +158,7 @@ test "long lists neither change whether a near miss fits, nor put it out of time
   }
 
   long_rows = rows.map(row => row.map(term => multiplied(term, 40)))
-  expect (Filter.of(any_row(long_rows)) is none) == (Filter.of(any_row(rows)) is none)
+  expect refusal(any_row(long_rows)) == refusal(any_row(rows))
 }
 
 fn random_rows(edit rng: random.Rng, rows: Size, terms: Size) -> Condition {
@@ -198,7 +203,7 @@ test "eight teams fit, though each of their queues is written as a row of its ow
     quoted(queues).map(queue => "queue = {queue} and assignee in ({quoted(people).join(", ")})")
   })
 
-  expect stored_rows(rows.join(" or ")) is not none
+  expect stored_rows(rows.join(" or ")) succeeds
 }
 
 fn some_names(edit rng: random.Rng) -> List<Text> {
@@ -227,5 +232,5 @@ test "eight rows that overlap still fit, however they're split up and nested" {
     parts.join(" or ")
   }
 
-  expect stored_rows(text) is not none
+  expect stored_rows(text) succeeds
 }

@@ -13,6 +13,9 @@ import ./tickets { Field, Ticket }
 
 part proofs/flatten
 
+// A condition has too many rows only if it has been shown not to fit in any `max_rows` of them.
+pub type Refusal = too_many_rows | gave_up
+
 // A condition, with an axis for each field in the order of `Field.all`.
 type Space { condition: Condition, axes: List<Axis> }
 
@@ -254,27 +257,37 @@ fn Regrouping.finished(edit self, space: Space, cores: [Region]) -> List<Region>
   none
 }
 
+// Stretching tries every way to share the tickets out, if it has the time. Picking never does.
+fn Regrouping.has_tried_everything(self) -> Bool { @method is :stretch and @tries < max_tries }
+
 // Looks for rows that fit, starting from a ticket of each of these rows that the others miss.
-fn Space.regrouped(self, rows: [Row], take method: Method) -> List<Row>? {
+fn Space.regrouped(self, rows: [Row], take method: Method) -> List<Row> {
+  claim if fails Refusal.too_many_rows { has_ruled_out_every_way(self) }
+
   spots = List.filled_by(rows.size, at => {
     @around(@missed_by(rows[..at] + rows[at + 1..]) else panic("no row is redundant"))
   })
 
   var regrouping = Regrouping { method, spots }
-  cores = try regrouping.finished(self, [])
+  cores = regrouping.finished(self, []) else {
+    fail if regrouping.has_tried_everything() { Refusal.too_many_rows } else { Refusal.gave_up }
+  }
+
   cores.map(core => @row(@widened(core)))
 }
 
 // Looks among the condition's own rows, multiplied out and merged, for a few that make all the
 // others redundant.
 fn Space.picked(self, rows: [Row]) -> List<Row>? {
-  @regrouped(rows, :pick(try candidates(@condition, @axes)))
+  @regrouped(rows, :pick(try candidates(@condition, @axes))) catch Refusal(_) { none }
 }
 
 // Looks for fewer rows than these, of which none is redundant.
-fn Space.fewer_than(self, rows: [Row]) -> List<Row>? {
+fn Space.fewer_than(self, rows: [Row]) -> List<Row> {
+  claim if fails Refusal.too_many_rows { has_ruled_out_every_way(self) }
+
   // Trying every pair is slow, and seldom saves more than a few rows, so it's kept for near misses.
-  if rows.size > 2 * max_rows { return @picked(rows) }
+  if rows.size > 2 * max_rows { return @picked(rows) else fail Refusal.gave_up }
   @with_a_row_less(rows) else @picked(rows) else @regrouped(rows, :stretch)
 }
 
@@ -289,6 +302,16 @@ spec fn are_loners(space: Space, tickets: [Ticket]) -> Bool {
 
 spec fn has_too_many_loners(space: Space) -> Bool {
   any tickets: List<Ticket> { tickets.size > max_rows and are_loners(space, tickets) }
+}
+
+// A search that stretches rows started from none, and came to its end with tries to spare.
+spec fn has_ruled_out_every_way(space: Space) -> Bool {
+  any Regrouping.finished(search, searched, cores) returned none {
+    identical(searched, space)
+      and cores.is_empty()
+      and search.method is :stretch
+      and search.tries < max_tries
+  }
 }
 
 // Returns rows that cover the condition, or none as soon as it's plain that too many are needed.
@@ -315,42 +338,47 @@ fn Space.first_pass(self) -> List<Row>? {
   without_redundant(cover.rows)
 }
 
-// Returns none if it finds no way to fit the condition into `max_rows` rows.
-pub fn flatten(condition: Condition) -> List<Row>? {
-  claim if result is some(rows) { rows.size <= max_rows and are_all_needed(rows) }
+// Fails with a Refusal if it finds no way to fit the condition into `max_rows` rows.
+pub fn flatten(condition: Condition) -> List<Row> {
+  claim if succeeds { result.size <= max_rows and are_all_needed(result) }
 
   // Leaving names out never makes a condition need more rows, so the same grounds hold for both.
-  claim if result is none {
+  claim if fails Refusal(reason) {
     any Groups.shortened(_, given) returned short {
-      given == condition and fitted(short) returned none
+      given == condition and fitted(short) failed reason
     }
   }
 
   groups = Groups(condition)
-  rows = try fitted(groups.shortened(condition))
+  rows = fitted(groups.shortened(condition))
   without_redundant(rows.map(row => groups.restored(row)))
 }
 
-fn fitted(condition: Condition) -> List<Row>? {
-  claim if result is some(rows) { rows.size <= max_rows and are_all_needed(rows) }
+fn fitted(condition: Condition) -> List<Row> {
+  claim if succeeds { result.size <= max_rows and are_all_needed(result) }
 
   // A refusal has one of two grounds: too many tickets that each need a row of their own, or too
   // many rows that are left once the impossible and redundant ones have gone.
-  claim if result is none {
+  claim if fails {
     has_too_many_loners(Space(condition))
-      or (Space.fewer_than returned none
+      or (Space.fewer_than failed _
         and any Space.first_pass(_) returned some(rows) {
           rows.size > max_rows and covers(rows, condition) and are_all_needed(rows)
         })
   }
 
+  // The second doesn't show that other rows wouldn't fit, unless all of them were ruled out.
+  claim if fails Refusal.too_many_rows {
+    has_too_many_loners(Space(condition)) or has_ruled_out_every_way(Space(condition))
+  }
+
   space = Space(condition)
-  var rows = try space.first_pass()
+  var rows = space.first_pass() else fail Refusal.too_many_rows
   spec first_size = rows.size
   while rows.size > max_rows {
     invariant are_all_needed(rows) and (rows.size <= max_rows or first_size > max_rows)
 
-    rows = without_redundant(try space.fewer_than(rows))
+    rows = without_redundant(space.fewer_than(rows))
   }
 
   rows

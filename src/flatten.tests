@@ -37,7 +37,7 @@ test "three redundant rows that mislead the first pass don't cost a filter of ei
   condition = any_row(rows)
   expect is_within(condition, any_row([rows[1], rows[3]] + rows[5..]))
 
-  fitted = any_row(flatten(condition) else panic("eight of the rows are enough"))
+  fitted = any_row(flatten(condition))
   expect is_within(fitted, condition) and is_within(condition, fitted)
 }
 
@@ -47,6 +47,7 @@ test "the search for rows that fit gives up, where finishing could take for ever
   var regrouping = Regrouping { method: :stretch, spots: [] }
   _ = regrouping.finished(space, [])
   expect max_tries <= regrouping.tries <= max_tries + max_rows
+  expect not regrouping.has_tried_everything()
 }
 
 test "a near miss is rescued" {
@@ -60,7 +61,7 @@ test "a near miss is rescued" {
 
   condition = parse(pairs.join(" or "))
   expect Space(condition).first_pass()?.size == 2 * (count - 1)
-  expect flatten(condition) is not none
+  expect flatten(condition) succeeds
 }
 
 test "eight of the written rows are found, though the first pass keeps the redundant ones" {
@@ -82,5 +83,5 @@ test "eight of the written rows are found, though the first pass keeps the redun
   flat = rows.join(" or ")
   condition = parse(each(flat, "status = \"open\" and ({flat})"))
   expect Space(condition).first_pass()?.size == names.size
-  expect flatten(condition) is not none
+  expect flatten(condition) succeeds
 }

@@ -10,6 +10,7 @@ import printf
 import system
 import ./conditions { Condition, selected }
 import ./filter { Filter }
+import ./flatten { Refusal }
 import ./format { row_lines, stored_selects }
 import ./rows { max_rows }
 import ./samples { BadSamples, Disagreement, Sample, old_reader_agreed }
@@ -32,7 +33,7 @@ claim before read_condition(_) { not read_condition called }
 // All that's ever saved is a whole Filter for the condition that was read.
 claim before io.save(_, saved, _) {
   any read_condition(_) returned condition {
-    any Filter.of(given) returned some(filter) {
+    any Filter.of(given) returned filter {
       given == condition and any writer.stored_form(rows) returned stored {
         rows == filter.rows and stored.bytes == saved
       }
@@ -75,6 +76,7 @@ Options is cli.Cli {
 
 table Problem        | exit_code: u8 {
   too_many_rows      | 1
+  search_gave_up     | 1
   bad_input          | 2
   old_reader_objects | 3
 }
@@ -82,6 +84,19 @@ table Problem        | exit_code: u8 {
 type Failure { problem: Problem, message: Text }
 
 fn bad_input(take message: Text) -> Failure { Failure { problem: :bad_input, message } }
+
+fn refused(reason: Refusal) -> Failure {
+  match reason {
+    :too_many_rows => Failure {
+      problem: :too_many_rows,
+      message: "nothing was saved: the filter still needs more than {max_rows} rows",
+    }
+    :gave_up => Failure {
+      problem: :search_gave_up,
+      message: "nothing was saved: the search gave up without fitting the filter into {max_rows} rows",
+    }
+  }
+}
 
 fn read_condition(file: Path) -> Condition {
   claim if succeeds {
@@ -136,11 +151,7 @@ fn run(options: Options) -> Text {
 
   condition = read_condition(options.condition.path())
   tickets = read_samples(options.tickets.path())
-  filter = Filter.of(condition) else fail Failure {
-    problem: :too_many_rows,
-    message: "nothing was saved: the filter still needs more than {max_rows} rows",
-  }
-
+  filter = Filter.of(condition) catch reason { fail refused(reason) }
   stored = writer.stored_form(filter.rows)
   matched = samples.compare(stored, condition, tickets) catch e {
     reason = match e {
@@ -169,9 +180,14 @@ fn main() -> u8 {
   claim io.save.calls.size <= 1
 
   // Once both inputs have been read, only a filter's size or the old reader can stop the save.
-  claim if result == 1 { Filter.of returned none }
+  claim if result == 1 { Filter.of failed _ }
   claim after read_samples(_) returned _ {
-    io.save called or Filter.of returned none or samples.compare failed _
+    io.save called or Filter.of failed _ or samples.compare failed _
+  }
+
+  // It says that a filter needs too many rows only if that's what flattening found.
+  claim before report(problem, _) {
+    if problem is :too_many_rows { Filter.of failed :too_many_rows }
   }
 
   claim before Filter.of(given) {

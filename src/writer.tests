@@ -62,7 +62,7 @@ fn source(term: OldTerm) -> Text {
 }
 
 fn written(condition: Str) -> Text {
-  filter = Filter.of(parse(condition)) else panic("the condition fits")
+  filter = Filter.of(parse(condition))
   stored_form(filter.rows)
 }
 
