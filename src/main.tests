@@ -103,6 +103,55 @@ test "eight rows fit, and nine are refused whole" with scenarios {
   })
 }
 
+// Each `not` takes a second row for blanks, so these leave just one row's worth for the rest.
+fn with_three_nots(rest: Str) -> Text {
+  "({rest}) and not queue = \"spam\" and not assignee = \"bot\" and not customer = \"Test\""
+}
+
+const numbered_tickets = """
+  id,status,queue,assignee,customer,priority,age_days,replies
+  T1,open,billing,ann,Acme,1,2,1
+  T2,new,tech,,Acme,2,3,3
+  T3,open,,,,4,34,100
+  T4,open,spam,ann,Acme,5,40,2
+  T5,new,tech,bob,Bolt,,,
+  T6,open,billing,bob,Bolt,3,33,4
+  """
+
+test "a short range is spelled out to save a filter, however it's written" with scenarios {
+  (ranges, matches) = each(
+    ("priority < 2 or priority > 3", "2 of 6 sample tickets: T1, T3"),
+    ("priority <= 1 or priority >= 4", "2 of 6 sample tickets: T1, T3"),
+    ("age_days <= 2 or age_days >= 34", "2 of 6 sample tickets: T1, T3"),
+    (
+      "replies >= 1 and replies <= 3 or replies >= 100 and replies <= 110",
+      "3 of 6 sample tickets: T1, T2, T3",
+    ),
+  )
+
+  with_tool(with_three_nots(ranges), () => {
+    write_file("tickets", numbered_tickets)
+    expect run_command(command)
+      == CommandResult { stdout: "saved 8 rows\nthe old reader agrees, and matches {matches}\n" }
+  })
+}
+
+test "a stretch of 32 numbers isn't spelled out" with scenarios {
+  with_tool(with_three_nots("age_days < 3 or age_days > 34"), () => {
+    expect_refused(1, "nothing was saved: the filter still needs more than 8 rows")
+  })
+}
+
+test "no range is spelled out in a filter that fits without" with scenarios {
+  with_tool(`status = "open" and (replies < 3 or replies > 6)`, () => {
+    write_file("tickets", numbered_tickets)
+    expect_saved(
+      "FILTER/1 2\nstatus:eq:open;replies:le:2\nstatus:eq:open;replies:ge:7\n",
+      "saved 2 rows\nthe old reader agrees, and matches 3 of 6 sample tickets: T1, T3, T4\n",
+    )
+  })
+}
+
 // Each letter is a name: first of a team's queues, and then of its people.
 fn row_for_each_pair(teams: [(Text, Text)]) -> Text {
   rows = teams.flat_map(((queues, people)) => queues.char_list().flat_map(queue => {
