@@ -129,6 +129,60 @@ test "two filters that the model found to be needlessly refused now fit" {
   expect Filter.of(random_rows(edit rng, 24, 4)) succeeds
 }
 
+// This takes eight rows, so whatever is joined to it has to fit in one.
+const three_nots = `not queue = "spam" and not assignee = "bot" and not customer = "Test"`
+
+// Writes each bound the other way, as `<= 1` for `< 2`.
+fn reworded(condition: Condition) -> Condition {
+  match condition {
+    :term(term) => :term(Term {
+      field: term.field,
+      check: match term.check {
+        :less(bound) => :at_most(bound - 1)
+        :at_most(bound) => :less(bound + 1)
+        :greater(bound) => :at_least(bound + 1)
+        :at_least(bound) => :greater(bound - 1)
+        else => term.check
+      },
+    })
+    :all(parts) => :all(parts.map(reworded))
+    :any(parts) => :any(parts.map(reworded))
+    :negated(inner) => :negated(reworded(inner))
+  }
+}
+
+test "near the limit, writing the bounds the other way changes no filter's fate" {
+  var rng = random.new(u64(each(0..200)))
+  terms = List.filled_by(12, _ => random_term(edit rng)).filter(term => term.field == :replies)
+  either = any_row(terms.first_items(3).map(term => [term]))
+  condition = Condition.all([either, parse(three_nots)])
+  fates = [refusal(condition), refusal(reworded(condition))]
+  expect fates[0] == fates[1] or fates.has(:gave_up)
+}
+
+fn written_range(edit rng: random.Rng, low: Int, high: Int) -> Text {
+  from = if rng.below(2) == 0 { "replies >= {low}" } else { "replies > {low - 1}" }
+  to = if rng.below(2) == 0 { "replies <= {high}" } else { "replies < {high + 1}" }
+  "{from} and {to}"
+}
+
+test "ranges fit in one row just when they, or the gaps between them, are all short" (seed: u64) {
+  var rng = random.new(seed), pieces = List<Text>(), low = rng.below(200) - 100
+  choices = [1, 2, 5, 30, 31, 31, 32, 33, 62]
+  sizes = List.filled_by(2 + rng.below(2), _ => choices[rng.below(choices.size)])
+  gaps = List.filled_by(sizes.size - 1, _ => choices[rng.below(choices.size)])
+  for at, size in sizes {
+    cut = low + rng.below(size)
+    pieces.push(written_range(edit rng, low, cut))
+    pieces.push(written_range(edit rng, cut + rng.below(2), low + size - 1))
+    low += size + (gaps.get(at) else 0)
+  }
+
+  fits = sizes.all(size => size <= 31) or gaps.all(gap => gap <= 31)
+  expect refusal(parse("({pieces.join(" or ")}) and {three_nots}"))
+    == if fits { none } else { :too_many_rows }
+}
+
 // Puts `count` names in the place of each one in a term.
 fn multiplied(term: Term, count: Size) -> Term {
   if term.field.kind == :number { return term }
