@@ -5,9 +5,9 @@ import ./tickets { Ticket }
 import ./writer { stored_form }
 
 // Returns the stored row for the least that one row can allow of a condition on a single field.
-fn tightest(field: Field, text: Str) -> Text {
+fn tightest(field: Field, text: Str, max_spelled: Size = 0) -> Text {
   condition = parse(text)
-  axis = Axis(condition, field)
+  axis = Axis(condition, field).spelled_out(condition, max_spelled)
   choice = axis.choose(value => condition.selects(Ticket.blank().changed(field, value)))
   stored_form([axis.terms(axis.rounded_up(choice))]).lines()[1]
 }
@@ -35,10 +35,48 @@ test "what one row can't express is rounded up" {
   expect tightest(:replies, "replies is blank or replies = 1") == "*"
 }
 
+test "a short stretch is spelled out, to leave it out or to take it in" {
+  expect tightest(:replies, "replies <= 1 or replies >= 6", 4) == "replies:nin:2,3,4,5"
+  expect tightest(:replies, "replies = 0 or replies > 10 and replies < 15", 4)
+    == "replies:in:0,11,12,13,14"
+  expect tightest(:replies, "replies >= 0 and replies < 4 or replies >= 8 and replies < 12", 4)
+    == "replies:ge:0;replies:le:11;replies:nin:4,5,6,7"
+  expect tightest(:replies, "replies = 0 or replies > 9223372036854775805", 4)
+    == "replies:in:0,9223372036854775806,9223372036854775807"
+}
+
+test "a longer stretch isn't, even if it's written in pieces" {
+  expect tightest(:replies, "replies <= 1 or replies >= 7", 4) == "replies:set"
+
+  condition = parse("replies >= 0 and replies < 4 or replies >= 4 and replies < 8")
+  expect not Axis(condition, :replies)
+    .spelled_out(condition, 4).spans
+    .any(span => span is :short(_, _))
+}
+
+test "a long stretch of single values is listed, whichever way its bound is written" {
+  bound = each("replies < 2", "replies <= 1")
+  expect tightest(:replies, "({bound} or replies > 8) and replies not in (4, 5, 6)", 4)
+    == "replies:nin:2,3,4,5,6,7,8"
+}
+
+test "a gap that adds up to too many numbers is bridged where that's allowed" {
+  // The spans are a blank, ..-2, -1, 0, 1..2, 3, 4, 5..6, 7, 8 and 9...
+  condition = parse("replies < 0 or replies > 7 or replies < 4 and queue is blank")
+  axis = Axis(condition, :replies).spelled_out(condition, 4)
+  outer = axis.choose(value => value is some(:number(number)) and not (0 <= number <= 7))
+  expect axis.rounded_up(outer) == outer
+  expect axis.bridged(outer, _ => false) is none
+  expect axis.bridged(outer, at => at == 3) is none
+  expect axis.bridged(outer, at => 3 <= at <= 5)
+    == axis.choose(value => value is some(:number(number)) and not (4 <= number <= 7))
+}
+
 test "the terms allow just the chosen spans" (seed: u64) {
   var rng = random.new(seed)
   field = if rng.below(2) == 0 { Field.status } else { Field.replies }
-  axis = Axis(random_condition(edit rng, 3), field)
+  condition = random_condition(edit rng, 3)
+  axis = Axis(condition, field).spelled_out(condition, rng.below(5))
   var picked = List.filled_by(axis.spans.size, at => at != blank_at and rng.below(2) == 0)
   picked[rng.below(picked.size)] = true
 
