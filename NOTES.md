@@ -1,9 +1,10 @@
 # Notes
 
 ## Open questions
-- **May a short range be spelled out to save a row?** It isn't now, so `replies < 3 or replies > 6`
-  takes two rows where `replies not in (3, 4, 5, 6)` takes one, and that can get a filter refused.
-  The alternative is to spell out ranges up to some length, which the owner would have to choose.
+- **May a longer stretch be listed a piece at a time, in different rows?** I took "treated as it is
+  today" to mean no. So nine ranges of 40 numbers, far apart, are said to need more than 8 rows, though
+  one row could list their first halves and another their second. The alternative would get any
+  number of ranges with two ends into two rows, with lists as long as the ranges.
 
 ## Rules that must always hold
 1. A stored filter selects the same tickets as my condition, including those with blank fields.
@@ -14,7 +15,8 @@
 6. Impossible and redundant rows, and ranges that could be merged, don't cost me my filter,
    unless the search gives up.
 7. I'm warned that no ticket can meet a saved filter just when none can.
-8. If I'm told that my filter needs more than 8 rows, it does.
+8. If I'm told that my filter needs more than 8 rows, it does, even with short ranges spelled out.
+9. Short of the search giving up, writing `< 2` or `<= 1` never decides whether my filter is saved.
 
 ## Other rules
 - The old module is legacy/saved_filters.py. It fixes the format, the fields and the limit of 8 rows.
@@ -29,7 +31,11 @@
   editors differ on whether the line ends there.
 - Numbers are whole and fit in 64 bits. They may be negative.
 - A condition may nest 999 levels deep, counting each parenthesis and each `not`.
-- A range is never spelled out as a list to save a row, so `replies < 3 or replies > 9` takes two.
+- Once a filter needs a range spelled out, its other short ranges may be spelled out too.
+- Spelling out never cuts between two neighboring numbers that the condition treats alike, even if
+  they were written in separate ranges.
+- A list may hold more than 31 consecutive numbers if the condition names them all. A bound names the
+  numbers on both of its sides, and a number that's alone between two named ones counts as named.
 - A flattened filter's rows may be wider than the ones that were written, may overlap, and are in no
   promised order.
 - The samples need all eight columns, once each, and others are ignored. A header with no tickets is

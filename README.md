@@ -48,6 +48,12 @@ priority, and costs a second row, while `priority >= 3` leaves them out.
 **Flat filters.** A condition that doesn't negate a term or a group, and has no `or` or `false` inside
 an `and`, is flat. If it fits, it's stored just as it was written, in the old writer's bytes.
 
+**Short ranges.** If a filter would otherwise be refused, a stretch of up to 31 consecutive numbers
+may be spelled out, to leave it out of a row or to take it in, and a row may list several. So
+`priority <= 1 or priority >= 4` can become `priority not in (2, 3)`. What counts is the numbers that
+are really in the stretch: `age_days <= 2 or age_days >= 34` leaves out 31, and can be one row, while
+`age_days < 3 or age_days > 34` leaves out 32, and takes two.
+
 **Filters that nothing can meet** are saved too, but the first line then ends with a warning, as in
 `saved 1 row: no ticket can meet this condition`. That's about every possible ticket, and not just the
 samples.
@@ -55,8 +61,8 @@ samples.
 **Sample tickets** are CSV, with a column for `id` and one for each field. An empty cell is a blank.
 
 ## When a filter is refused
-**"The filter still needs more than 8 rows"** means that it has been shown not to fit in any 8.
-Rewording it won't help, so ask for less, or split it into two filters.
+**"The filter still needs more than 8 rows"** means that it has been shown not to fit in any 8, even
+with short ranges spelled out. Ask for less, or split it into two filters.
 
 **"The search gave up without fitting the filter into 8 rows"** means that it may fit or may not. The
 search is limited, since it could otherwise run for hours:
@@ -64,6 +70,7 @@ search is limited, since it could otherwise run for hours:
   there are more than 5,000.
 - If it has got the filter down to 16 rows or fewer, it also shares the tickets out among 8 afresh.
 - Each of those two stops after 50,000 tries at finding a row for a ticket.
+- If that fails, and the condition compares numbers, it's all done again with short ranges spelled out.
 
 If it gives up, do some of the merging yourself. Write each group as one row with lists, such as
 `queue in ("A", "D") and assignee in ("f", "k", "t")`, and not as a row for each pair. A flat filter of
@@ -87,11 +94,13 @@ were parsed from the files that you named. They don't show that a run ends, or t
    `--help`, the exit code is 0 just when that save succeeded.
 6. A flattened filter has no impossible or redundant row. A filter is refused for its size only if
    one set of rows for it had more than 8 once those had gone, or if it selects nine tickets of
-   which the merging code can put no two in one row. Both are judged with some names left out of its
-   lists, as long lists are shortened first.
+   which the merging code can put no two in one row. Both are judged with short ranges spelled out,
+   and with some names left out of its lists, as long lists are shortened first.
 7. The warning is chosen just when no possible ticket meets the condition. Printing it is only tested.
 8. A refusal is put down to too many rows only if there are those nine tickets, or if the search that
    shares tickets out came to its end within its limit. That no 8 rows could then do is only tested.
+
+It's also proved that ranges aren't spelled out until a search without that has failed.
 
 **Checked on every run.** If one of these failed, the command would stop without saving.
 - Flattened rows select the same tickets as the condition. The search that checks this is proved to
@@ -108,6 +117,9 @@ were parsed from the files that you named. They don't show that a run ends, or t
   fields are compared with a slow, exact count of the rows that they need. Eight overlapping rows
   have to fit however they're split up in one field. Split up in two, they may make the search give
   up, but mustn't be said to need more rows.
+- Rule 9, and that only short stretches are spelled out. Generated ranges on both sides of 31 numbers
+  are written with either kind of bound. Overlapping ones are compared with the exact count, with 5
+  in the place of 31.
 - That a kill, a power cut or a failing disk leaves the earlier file or the whole new one.
 
 A condition of a few dozen terms usually takes under a second, even if it lists a thousand names.

@@ -4,39 +4,33 @@ import ./conditions { Check, Condition, Term }
 import ./search { assuming, is_within, stand_ins }
 import ./tickets { Field, Value }
 
+// Consecutive numbers, with both ends included. If the condition leaves some of them unnamed,
+// `unnamed` is one of those.
+data Stretch { low: Int, high: Int, unnamed: Int? }
+
+fn Stretch.size(self) -> i128 { i128(@high) - @low + 1 }
+
 type Span =
   | blank
-  | single(Value)
-  | numbers(low: Int, high: Int)  // more than one, with both ends included
-  | short(low: Int, high: Int)    // the same, but they may be spelled out
-  | other_texts(example: Text)    // all that the condition doesn't name
+  | text(Text)
+  | numbers(Stretch)
+  | other_texts(example: Text)  // all that the condition doesn't name
 
+// An unnamed number is preferred, so that no term singles out a stretch that a row can't list.
 fn Span.example(self) -> Value? {
   match self {
     :blank => none
-    :single(value) => value
-    :numbers(low, _) | :short(low, _) => :number(low)
-    :other_texts(example) => :text(example)
+    :text(text) | :other_texts(text) => :text(text)
+    :numbers(stretch) => :number(stretch.unnamed else stretch.low)
   }
 }
 
-// A wide span can't be written as a list of values, nor be left out by one.
-fn Span.is_wide(self) -> Bool { self is :numbers(_, _) | :other_texts(_) }
-
-fn Span.bounds(self) -> (Int, Int)? {
-  match self {
-    :single(:number(number)) => (number, number)
-    :numbers(low, high) | :short(low, high) => (low, high)
-    else => none
-  }
+fn Span.is_named(self) -> Bool {
+  self is :blank | :text(_) | :numbers(Stretch { unnamed: none, .. })
 }
 
-fn Span.number_count(self) -> i128 {
-  (low, high) = @bounds() else return 0
-  i128(high) - low + 1
-}
-
-// The blank comes first, and numbers are in order.
+// The blank comes first, and numbers are in order. A list may hold a run of up to `max_spelled`
+// consecutive numbers, and a longer one only if all of them are named.
 pub type Axis { pub readonly field: Field, spans: List<Span>, max_spelled: Size = 0 }
 
 const blank_at = 0
@@ -44,16 +38,12 @@ const blank_at = 0
 // Says of each span on an axis whether it's chosen.
 pub type Choice = List<Bool>
 
-// Returns an axis on which only single values can be listed.
+// Returns an axis with a span for each value that the condition names, and no range spelled out.
 pub fn Axis.new(condition: Condition, field: Field) -> Axis {
   starts = stand_ins(condition, field)
   spans = List.filled_by(starts.size, at => match starts[at] {
     none => Span.blank
-    some(:text(text)) => if at == starts.size - 1 {
-      :other_texts(text)
-    } else {
-      :single(:text(text))
-    }
+    some(:text(text)) => if at == starts.size - 1 { :other_texts(text) } else { :text(text) }
     some(:number(low)) => {
       high = if starts.get(at + 1) is some(some(:number(next))) {
         next - 1
@@ -61,29 +51,45 @@ pub fn Axis.new(condition: Condition, field: Field) -> Axis {
         Int.max_value()
       }
 
-      if low == high { :single(:number(low)) } else { :numbers(low, high) }
+      // A number that's alone between two named ones counts as named.
+      :numbers(Stretch { low, high, unnamed: if low == high { none } else { low } })
     }
   })
 
   Axis { field, spans }
 }
 
-// Returns the condition's axis again, with stretches of up to `max_spelled` numbers made listable.
-pub fn Axis.spelled_out(self, condition: Condition, max_spelled: Size) -> Axis {
-  if not @spans.any(span => span is :numbers(_, _) and span.number_count() <= max_spelled) {
-    return self
+// Returns an axis that's the same however the condition's bounds are written. Its spans take in all
+// the neighboring numbers that are treated alike, so a long range isn't short for being in pieces.
+pub fn Axis.spelled_out(condition: Condition, field: Field, max_spelled: Size) -> Axis {
+  // Here a bound names the numbers on both of its sides, as `< 2` and `<= 1` do between them.
+  pieces = Axis(:all([condition, with_bounds_reworded(condition)]), field)
+  is_uncut = pieces.spans.size == 2
+  if field.kind == :text or is_uncut { return pieces }
+
+  var spans = List<Span>(), earlier = Condition.any([])
+  for piece in pieces.spans {
+    remainder = assuming(condition, field, piece.example())
+    if piece is :numbers(next)
+        and spans.last() is some(:numbers(last))
+        and are_same(earlier, remainder) {
+      spans[spans.size - 1] = :numbers(Stretch {
+        low: last.low,
+        high: next.high,
+        unnamed: last.unnamed else next.unnamed,
+      })
+    } else {
+      spans.push(piece)
+    }
+
+    earlier = remainder
   }
 
-  // A longer stretch can be listed if it's all single values, so a bound names the numbers on both
-  // of its sides. Otherwise `< 2` could save a filter that `<= 1` doesn't.
-  cut = Axis(:all([condition, with_bounds_reworded(condition)]), @field)
-  spans = List.filled_by(cut.spans.size, at => match cut.spans[at] {
-    :numbers(low, high) if cut.is_in_short_stretch(condition, at, max_spelled) =>
-      Span.short(low, high)
-    else => cut.spans[at]
-  })
+  Axis { field, spans, max_spelled }
+}
 
-  Axis { field: @field, spans, max_spelled }
+fn are_same(left: Condition, right: Condition) -> Bool {
+  left == right or (is_within(left, right) and is_within(right, left))
 }
 
 fn with_bounds_reworded(condition: Condition) -> Condition {
@@ -108,44 +114,45 @@ fn reworded(check: Check) -> Check {
   }
 }
 
-// A span's stretch takes in the neighbors that the condition treats just as it does the span, so a
-// long range doesn't become short by being written in pieces.
-fn Axis.is_in_short_stretch(self, condition: Condition, at: Size, max_spelled: Size) -> Bool {
-  remainder = assuming(condition, @field, @spans[at].example())
-  var count = @spans[at].number_count()
-  for step in [-1, 1] {
-    var next = at + step
-    while count <= max_spelled and blank_at < next < @spans.size {
-      other = assuming(condition, @field, @spans[next].example())
-      if other != remainder and not (is_within(other, remainder) and is_within(remainder, other)) {
-        break
-      }
-
-      count += @spans[next].number_count()
-      next += step
-    }
-  }
-
-  count <= max_spelled
-}
-
-// Chooses the spans whose values pass a test, which has to treat all of a span's values alike.
+// Chooses the spans whose examples pass a test.
 pub fn Axis.choose(self, passes: fn(Value?) -> Bool) -> Choice {
   @spans.map(span => passes(span.example()))
 }
 
-// Chooses the one span that has this value.
-pub fn Axis.span_of(self, value: Value?) -> Choice {
+fn Axis.position(self, value: Value?) -> Size {
   // A text that no span names is in the last one.
-  found = @spans.find_where(
+  @spans.find_where(
     span => span.example() == value or {
-      span.bounds() is some((low, high))
+      span is :numbers(stretch)
         and value is some(:number(number))
-        and low <= number <= high
+        and stretch.low <= number <= stretch.high
     }
   ) else @spans.size - 1
+}
 
+// Chooses the one span that has this value.
+pub fn Axis.span_of(self, value: Value?) -> Choice {
+  found = @position(value)
   List.filled_by(@spans.size, at => at == found)
+}
+
+// Returns the value that stands for this one's span.
+pub fn Axis.example_for(self, value: Value?) -> Value? { @spans[@position(value)].example() }
+
+// If the value can be listed but the span after it can't, returns that span's example.
+pub fn Axis.wide_neighbor(self, value: Value?) -> Value? {
+  at = @position(value)
+  if value is not some(:number(_)) or at + 1 == @spans.size { return none }
+  if not @is_wide(at) and @is_wide(at + 1) { @spans[at + 1].example() } else { none }
+}
+
+// A wide span can't be written as a list of values, nor be left out by one.
+fn Axis.is_wide(self, at: Size) -> Bool {
+  match @spans[at] {
+    :blank | :text(_) => false
+    :numbers(stretch) => stretch.unnamed is not none and stretch.size() > @max_spelled
+    :other_texts(_) => true
+  }
 }
 
 // Returns all that a row has to allow if it allows this choice. One row can express that, unless
@@ -158,7 +165,7 @@ pub fn Axis.rounded_up(self, choice: Choice) -> Choice {
 
   if @can_list(choice) { return choice }
   (first, last) = ends(choice)
-  List.filled_by(choice.size, at => choice[at] or (first < at < last and @spans[at].is_wide()))
+  List.filled_by(choice.size, at => choice[at] or (first < at < last and @is_wide(at)))
 }
 
 // Makes a rounded-up choice into one that a row can express, by filling in the allowed spans of its
@@ -178,8 +185,8 @@ pub fn Axis.widened(self, choice: Choice, allowed: Choice) -> Choice {
 
   // Wide spans go first, since a distant single value would keep a range from growing.
   for is_wide in [true, false] {
-    for at, span in @spans {
-      if widest[at] or not allowed[at] or span.is_wide() != is_wide { continue }
+    for at in 0..@spans.size {
+      if widest[at] or not allowed[at] or @is_wide(at) != is_wide { continue }
 
       var wider = copy widest
       wider[at] = true
@@ -209,9 +216,11 @@ fn Axis.can_list(self, choice: Choice) -> Bool {
       continue
     }
 
-    run_size += span.number_count()
-    is_spelled = is_spelled or span is :short(_, _)
-    if span.is_wide() or (is_spelled and run_size > @max_spelled) { return false }
+    if span is :other_texts(_) { return false }
+    :numbers(stretch) = span else continue
+    run_size += stretch.size()
+    is_spelled = is_spelled or stretch.unnamed is not none
+    if is_spelled and run_size > @max_spelled { return false }
   }
 
   true
@@ -246,12 +255,12 @@ fn Axis.checks(self, choice: Choice) -> List<Check> {
   }
 
   var checks = List<Check>()
-  if @spans[first].bounds() is some((low, _)) and low > Int.min_value() {
-    checks.push(:at_least(low))
+  if @spans[first] is :numbers(lowest) and lowest.low > Int.min_value() {
+    checks.push(:at_least(lowest.low))
   }
 
-  if @spans[last].bounds() is some((_, high)) and high < Int.max_value() {
-    checks.push(:at_most(high))
+  if @spans[last] is :numbers(highest) and highest.high < Int.max_value() {
+    checks.push(:at_most(highest.high))
   }
 
   unwanted = @values(at => not choice[at] and (@field.kind == :text or first < at < last))
@@ -262,15 +271,14 @@ fn Axis.checks(self, choice: Choice) -> List<Check> {
   checks
 }
 
-// Single values are listed unless they're consecutive, and short spans only if no range would do.
+// Named values are listed unless they're consecutive, and others only if no range would do.
 fn Axis.is_written_as_list(self, choice: Choice) -> Bool {
   if not @can_list(choice) { return false }
   for at, span in @spans {
-    if choice[at] and span is :short(_, _) { return not @can_list(gaps(choice)) }
+    if choice[at] and not span.is_named() { return not @can_list(gaps(choice)) }
   }
 
-  (first, last) = ends(choice)
-  @field.kind == :text or first == last or choice[first..last].has(false)
+  @field.kind == :text or gaps(choice).has(true) or @values(at => choice[at]).size == 1
 }
 
 fn Axis.values(self, is_listed: fn(Size) -> Bool) -> List<Value> {
@@ -278,9 +286,9 @@ fn Axis.values(self, is_listed: fn(Size) -> Bool) -> List<Value> {
   for at, span in @spans {
     if not is_listed(at) { continue }
     match span {
-      :single(value) => values.push(value)
-      :short(low, high) => for number in low..=high { values.push(:number(number)) }
-      :blank | :numbers(_, _) | :other_texts(_) => {}
+      :text(text) => values.push(:text(text))
+      :numbers(stretch) => for number in stretch.low..=stretch.high { values.push(:number(number)) }
+      :blank | :other_texts(_) => {}
     }
   }
 

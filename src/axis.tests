@@ -4,10 +4,18 @@ import ./syntax { parse }
 import ./tickets { Ticket }
 import ./writer { stored_form }
 
+fn new_axis(condition: Condition, field: Field, max_spelled: Size) -> Axis {
+  if max_spelled == 0 {
+    Axis(condition, field)
+  } else {
+    Axis.spelled_out(condition, field, max_spelled)
+  }
+}
+
 // Returns the stored row for the least that one row can allow of a condition on a single field.
 fn tightest(field: Field, text: Str, max_spelled: Size = 0) -> Text {
   condition = parse(text)
-  axis = Axis(condition, field).spelled_out(condition, max_spelled)
+  axis = new_axis(condition, field, max_spelled)
   choice = axis.choose(value => condition.selects(Ticket.blank().changed(field, value)))
   stored_form([axis.terms(axis.rounded_up(choice))]).lines()[1]
 }
@@ -47,11 +55,11 @@ test "a short stretch is spelled out, to leave it out or to take it in" {
 
 test "a longer stretch isn't, even if it's written in pieces" {
   expect tightest(:replies, "replies <= 1 or replies >= 7", 4) == "replies:set"
+  expect tightest(:replies, "replies < 2 or replies > 6", 4) == "replies:set"
 
   condition = parse("replies >= 0 and replies < 4 or replies >= 4 and replies < 8")
-  expect not Axis(condition, :replies)
-    .spelled_out(condition, 4).spans
-    .any(span => span is :short(_, _))
+  expect Axis.spelled_out(condition, :replies, 4).spans[2]
+    is :numbers(Stretch { low: 0, high: 7, .. })
 }
 
 test "a long stretch of single values is listed, whichever way its bound is written" {
@@ -61,22 +69,20 @@ test "a long stretch of single values is listed, whichever way its bound is writ
 }
 
 test "a gap that adds up to too many numbers is bridged where that's allowed" {
-  // The spans are a blank, ..-2, -1, 0, 1..2, 3, 4, 5..6, 7, 8 and 9...
+  // The spans are a blank, the negative numbers, 0 to 3, 4 to 7, and the rest.
   condition = parse("replies < 0 or replies > 7 or replies < 4 and queue is blank")
-  axis = Axis(condition, :replies).spelled_out(condition, 4)
-  outer = axis.choose(value => value is some(:number(number)) and not (0 <= number <= 7))
+  axis = Axis.spelled_out(condition, :replies, 4)
+  outer: Choice = [false, true, false, false, true]
   expect axis.rounded_up(outer) == outer
   expect axis.bridged(outer, _ => false) is none
-  expect axis.bridged(outer, at => at == 3) is none
-  expect axis.bridged(outer, at => 3 <= at <= 5)
-    == axis.choose(value => value is some(:number(number)) and not (4 <= number <= 7))
+  expect axis.bridged(outer, at => at == 2) == [false, true, true, false, true]
 }
 
 test "the terms allow just the chosen spans" (seed: u64) {
   var rng = random.new(seed)
   field = if rng.below(2) == 0 { Field.status } else { Field.replies }
   condition = random_condition(edit rng, 3)
-  axis = Axis(condition, field).spelled_out(condition, rng.below(5))
+  axis = new_axis(condition, field, rng.below(5))
   var picked = List.filled_by(axis.spans.size, at => at != blank_at and rng.below(2) == 0)
   picked[rng.below(picked.size)] = true
 

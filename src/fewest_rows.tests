@@ -1,12 +1,13 @@
-// A slow, exact answer to whether a condition of the small world can fit, which tries every way to
-// share its tickets out among the rows. It's written from NOTES.md, and on purpose uses none of the
-// code that flattens or searches.
+// A slow, exact answer to whether a condition on the small world's fields can fit, which tries
+// every way to share its tickets out among the rows. It's written from README.md and NOTES.md, and
+// on purpose uses none of the code that flattens or searches.
 import ./conditions { Condition }
+import ./rows { Row }
 import ./small_world { fields, values_of }
 import ./syntax { parse }
 import ./tickets { Field, Ticket, Value }
 
-// For each field, the values that a row allows, as a bit for each of `values_of`.
+// For each field, the values that a row allows, as a bit for each of `model_values`.
 type Block = [Int; 3]
 
 const blank_bit = 1
@@ -15,44 +16,62 @@ type Model {
   selected: List<Block>,  // one for each ticket that the condition selects
   rejected: List<Block>,  // between them, all the other tickets
   everything: Block,
-  listable: Block,  // the values that may be named in a list
+  named: Block,              // the values that may be listed, however many of them are consecutive
+  listable: Block = [0; 3],  // those, and the numbers of short stretches
+  max_spelled: Int,
 }
 
-fn named_numbers(condition: Condition, field: Field) -> List<Value> {
+// A bound names the numbers on both of its sides.
+fn named_numbers(condition: Condition, field: Field) -> List<Int> {
   match condition {
     :negated(inner) => named_numbers(inner, field)
     :all(parts) | :any(parts) => parts.flat_map(part => named_numbers(part, field))
     :term(term) if term.field != field => []
     :term(term) => match term.check {
       :blank | :not_blank => []
-      :equal(value) | :not_equal(value) => [value]
-      :one_of(values) | :none_of(values) => values
-      :less(bound) | :at_most(bound) | :greater(bound) | :at_least(bound) => [:number(bound)]
+      :equal(value) | :not_equal(value) => numbers_among([value])
+      :one_of(values) | :none_of(values) => numbers_among(values)
+      :less(bound) | :at_least(bound) => [bound - 1, bound]
+      :at_most(bound) | :greater(bound) => [bound, bound + 1]
     }
   }
 }
 
-// A range is never spelled out, so a number has to be named, or be alone between two that are.
-fn listable_bits(condition: Condition, field: Field) -> Int {
+fn numbers_among(values: [Value]) -> List<Int> {
+  values.filter_map(value => if value is :number(number) { number } else { none })
+}
+
+// Returns a blank, and then the values. The first and last numbers stand for all beyond them too.
+fn model_values(condition: Condition, field: Field) -> List<Value?> {
+  if field.kind == :text { return values_of(field) }
+  named = named_numbers(condition, field)
+  var values: List<Value?> = [none]
+  for number in (named.min() else 0) - 1..=(named.max() else 0) + 1 { values.push(:number(number)) }
+  values
+}
+
+// A number that's alone between two named ones counts as named.
+fn named_bits(condition: Condition, field: Field) -> Int {
   named = named_numbers(condition, field)
   var bits = 0
-  for at, value in values_of(field) {
+  for at, value in model_values(condition, field) {
     is_in_range = value is some(:number(number))
-      and not named.has(:number(number))
-      and not (named.has(:number(number - 1)) and named.has(:number(number + 1)))
+      and not named.has(number)
+      and not (named.has(number - 1) and named.has(number + 1))
     if not is_in_range { bits |= 1 << at }
   }
 
   bits
 }
 
-fn Model.new(condition: Condition) -> Model {
+fn Model.new(condition: Condition, max_spelled: Int) -> Model {
+  values = fields.map(field => model_values(condition, field))
   var selected = List<Block>(), rejected = List<Block>()
-  for first, first_value in values_of(fields[0]) {
-    for second, second_value in values_of(fields[1]) {
+  for first, first_value in values[0] {
+    for second, second_value in values[1] {
       ticket = Ticket.blank().changed(fields[0], first_value).changed(fields[1], second_value)
       var others = 0
-      for third, third_value in values_of(fields[2]) {
+      for third, third_value in values[2] {
         if condition.selects(ticket.changed(fields[2], third_value)) {
           selected.push([1 << first, 1 << second, 1 << third])
         } else {
@@ -64,12 +83,35 @@ fn Model.new(condition: Condition) -> Model {
     }
   }
 
-  Model {
+  var model = Model {
     selected,
     rejected,
-    everything: block(at => (1 << values_of(fields[at]).size) - 1),
-    listable: block(at => listable_bits(condition, fields[at])),
+    everything: block(at => (1 << values[at].size) - 1),
+    named: block(at => named_bits(condition, fields[at])),
+    max_spelled,
   }
+
+  model.listable = block(at => model.named[at] | model.short_bits(at, values[at].size))
+  model
+}
+
+// Returns the numbers in short stretches. A stretch is all the neighbors that are treated alike.
+fn Model.short_bits(self, at: Int, value_count: Int) -> Int {
+  var bits = 0, start = 1
+  for end in 2..value_count {
+    if @selected_with(at, 1 << end) == @selected_with(at, 1 << start) { continue }
+    if start > 1 and end - start <= @max_spelled { bits |= (1 << end) - (1 << start) }
+    start = end
+  }
+
+  bits
+}
+
+// Returns the other fields of the selected tickets that have this value.
+fn Model.selected_with(self, at: Int, bit: Int) -> List<Block> {
+  @selected
+    .filter(ticket => ticket[at] == bit)
+    .map(ticket => block(other => if other == at { 0 } else { ticket[other] }))
 }
 
 fn block(bits: fn(Int) -> Int) -> Block { [bits(0), bits(1), bits(2)] }
@@ -78,26 +120,70 @@ fn overlap(a: Block, b: Block) -> Bool {
   (a[0] & b[0]) != 0 and (a[1] & b[1]) != 0 and (a[2] & b[2]) != 0
 }
 
+// Returns some consecutive values among these that can't all be in one list, or else 0.
+fn Model.unlistable(self, at: Int, bits: Int) -> Int {
+  var run = 0, size = 0, bit = 1
+  while bit <= bits {
+    run = if (bits & bit) == 0 { 0 } else { run | bit }
+    size = if run == 0 { 0 } else { size + 1 }
+    if (run & ~@listable[at]) != 0 or (size > @max_spelled and (run & ~@named[at]) != 0) {
+      return run
+    }
+
+    bit *= 2
+  }
+
+  0
+}
+
+// Returns the values that are missing between the lowest of these and the highest.
+fn gaps(bits: Int) -> Int {
+  var between = 0, bit = bits & -bits
+  while bit < bits {
+    between |= bit
+    bit *= 2
+  }
+
+  between & ~bits
+}
+
 // Returns the least that a row has to allow of a field, if it allows these values.
 fn Model.least(self, at: Int, bits: Int) -> Int {
   if bits == blank_bit { return bits }
   if (bits & blank_bit) != 0 { return @everything[at] }
-  if (bits & ~@listable[at]) == 0 { return bits }
+  if @unlistable(at, bits) == 0 { return bits }
 
   // It's a range, from which only listable values can be left out.
-  var range = bits, bit = bits & -bits
-  while bit < bits {
-    range |= bit & ~@listable[at]
-    bit *= 2
+  bits | (gaps(bits) & ~@listable[at])
+}
+
+// Says whether some row allows at least this much, and selects no wrong ticket.
+fn Model.can_hold(self, row: Block) -> Bool {
+  if @rejected.any(wrong => overlap(row, wrong)) { return false }
+  for at in 0..3 {
+    if @unlistable(at, row[at]) == 0 { continue }
+    gap = @unlistable(at, gaps(row[at]))
+    if gap == 0 { continue }
+
+    // The range can't leave all of these out, so it has to take one in.
+    for position in 0..62 {
+      bit = gap & (1 << position)
+      if bit != 0
+          and @can_hold(block(other => if other == at { row[at] | bit } else { row[other] })) {
+        return true
+      }
+    }
+
+    return false
   }
 
-  range
+  true
 }
 
 // Returns the row stretched to take in a ticket, unless it would then select a wrong one.
 fn Model.stretched(self, row: Block, ticket: Block) -> Block? {
   wider = block(at => @least(at, row[at] | ticket[at]))
-  if @rejected.any(wrong => overlap(wider, wrong)) { none } else { wider }
+  if @can_hold(wider) { wider } else { none }
 }
 
 fn Model.can_finish(self, rows: [Block], limit: Int) -> Bool {
@@ -114,8 +200,23 @@ fn Model.can_finish(self, rows: [Block], limit: Int) -> Bool {
   rows.size < limit and @can_finish(rows + [ticket], limit)
 }
 
-pub fn can_fit(condition: Condition, limit: Int) -> Bool {
-  var model = Model(condition)
+// Says whether the row lists only what may be listed for this condition.
+pub fn are_lists_allowed(condition: Condition, row: Row, max_spelled: Int) -> Bool {
+  model = Model(condition, max_spelled)
+  row.all(term => {
+    at = fields.find(term.field) else return true
+    :one_of(listed) | :none_of(listed) = term.check else return true
+    var bits = 0
+    for position, value in model_values(condition, term.field) {
+      if value is some(given) and listed.has(given) { bits |= 1 << position }
+    }
+
+    model.unlistable(at, bits) == 0
+  })
+}
+
+pub fn can_fit(condition: Condition, limit: Int, max_spelled: Int = 31) -> Bool {
+  var model = Model(condition, max_spelled)
 
   // Starting from the tickets that can share a row with few others shortens the search.
   ranked = model.selected.map(ticket => {
@@ -126,10 +227,10 @@ pub fn can_fit(condition: Condition, limit: Int) -> Bool {
   model.can_finish([], limit)
 }
 
-fn fewest(text: Str) -> Int {
+fn fewest(text: Str, max_spelled: Int = 31) -> Int {
   condition = parse(text)
   var count = 0
-  while not can_fit(condition, count) { count += 1 }
+  while not can_fit(condition, count, max_spelled) { count += 1 }
   count
 }
 
@@ -138,7 +239,10 @@ test "the model counts the rows of conditions that can be worked out by hand" {
   expect fewest(`status = "new" or status = "open"`) == 1
   expect fewest("replies = 0 or replies = 6") == 1
   expect fewest("replies <= 1 or replies >= 3") == 1
-  expect fewest("replies <= 3 or replies >= 6") == 2
+  expect fewest("replies <= 2 or replies >= 34") == 1
+  expect fewest("replies < 3 or replies > 34") == 2
+  expect fewest("replies > 0 and replies < 5 or replies > 10 and replies < 15", 4) == 1
+  expect fewest("replies > 0 and replies < 6 or replies > 10 and replies < 15", 4) == 2
   expect fewest("not priority < 3") == 2
   expect fewest(`not (status = "new" or priority = 0 or replies = 0)`) == 8
   expect fewest("""

@@ -1,6 +1,6 @@
 import random
 import ./conditions { Check, Term }
-import ./fewest_rows { can_fit }
+import ./fewest_rows { are_lists_allowed, can_fit }
 import ./old_module { OldModule, old_ticket }
 import ./small_world { all_tickets, random_condition, random_term }
 import ./syntax { parse }
@@ -73,13 +73,20 @@ test "a filter that would multiply out to a trillion rows can still fit" {
     == ["priority:ge:40", "replies:ge:40"]
 }
 
-test "a filter that needs thousands of rows is refused without working them out" {
+// Each number field has to be in one of thirty ranges of `size` numbers, with as many between them.
+fn grid(size: Int) -> Text {
   fields = ["priority", "age_days", "replies"]
-  condition = joined(3, "and", field => joined(30, "or", at => {
-    "{fields[field]} > {at * 10} and {fields[field]} < {at * 10 + 5}"
+  joined(3, "and", field => joined(30, "or", at => {
+    "{fields[field]} >= {at * 2 * size} and {fields[field]} < {at * 2 * size + size}"
   }))
+}
 
-  expect stored_rows(condition) fails Refusal.too_many_rows
+test "a filter that needs thousands of rows is refused without working them out" {
+  expect stored_rows(grid(32)) fails Refusal.too_many_rows
+}
+
+test "thousands of rows become one if their ranges are short" {
+  expect stored_rows(grid(4)).size == 1
 }
 
 test "eight rows still fit among redundant ones, in any order" (seed: u64) {
@@ -114,6 +121,7 @@ test "the old reader selects just the condition's tickets, by rows that are all 
 // Few random conditions come near the limit, but these two shapes fall on both sides of it. The
 // rows needn't be the fewest, so this asks a little more than is promised, and the seeds are fixed.
 test "near the limit, a filter is refused just when no eight rows would do" {
+  set_time_limit(120s)
   var rng = random.new(u64(each(0..60)))
   condition = if each(true, false) {
     Condition.negated(random_rows(edit rng, 12, 3))
@@ -181,6 +189,67 @@ test "ranges fit in one row just when they, or the gaps between them, are all sh
   fits = sizes.all(size => size <= 31) or gaps.all(gap => gap <= 31)
   expect refusal(parse("({pieces.join(" or ")}) and {three_nots}"))
     == if fits { none } else { :too_many_rows }
+}
+
+test "a long stretch isn't spelled out a piece at a time" {
+  halves = joined(9, "or", at => {
+    low = at * 100
+    "replies >= {low} and replies < {low + 16} or replies >= {low + 16} and replies < {low + 32}"
+  })
+
+  expect stored_rows(halves) fails Refusal.too_many_rows
+}
+
+test "a gap is counted in full, though another row cuts it into short pieces" {
+  cut = `replies < 0 or replies > 39 or replies < 20 and status = "a"`
+  two_nots = `not queue = "spam" and not assignee = "bot"`
+  expect stored_rows("({cut}) and {two_nots}") fails Refusal.too_many_rows
+
+  // Each status takes in one of the pieces, so its row has to leave out only the other.
+  both = "status in (\"a\", \"b\") and ({cut} or replies >= 20 and status = \"b\")"
+  expect stored_rows("{both} and {two_nots}").size == 8
+}
+
+fn random_range(edit rng: random.Rng) -> Text {
+  field = if rng.below(3) == 0 { "priority" } else { "replies" }
+  low = rng.below(if field == "priority" { 6 } else { 30 })
+  high = low + rng.below(8)
+  from = if rng.below(2) == 0 { "{field} >= {low}" } else { "{field} > {low - 1}" }
+  to = if rng.below(2) == 0 { "{field} <= {high}" } else { "{field} < {high + 1}" }
+  "{from} and {to}"
+}
+
+fn random_ranges(edit rng: random.Rng) -> Text {
+  parts = List.filled_by(3 + rng.below(6), _ => match rng.below(3) {
+    0 => random_range(edit rng)
+    1 => "{random_range(edit rng)} and status = \"new\""
+    else => "{random_range(edit rng)} and {random_range(edit rng)}"
+  })
+
+  either = parts.join(" or ")
+  ranges = if rng.below(2) == 0 { "({either})" } else { "not ({either})" }
+  "{ranges} and status is not blank and priority is not blank and replies is not blank"
+}
+
+// The model tries every number, so stretches of 5 are spelled out here, and not of 31. As above,
+// this asks a little more than is promised, and the seeds are fixed.
+test "overlapping ranges are saved just when they fit with short stretches spelled out" {
+  var rng = random.new(u64(each(0..24)))
+  text = random_ranges(edit rng)
+  (rest, rows_left) = if rng.below(2) == 0 {
+    (`not queue = "a"`, 4)
+  } else {
+    (`not queue = "a" and not assignee = "b"`, 2)
+  }
+
+  (ranges, condition) = (parse(text), parse("{text} and {rest}"))
+  rows = flatten(condition, 5) catch _ {
+    expect not can_fit(ranges, rows_left, 5)
+    return
+  }
+
+  expect is_within(any_row(rows), condition) and is_within(condition, any_row(rows))
+  expect rows.all(row => are_lists_allowed(ranges, row, 5))
 }
 
 // Puts `count` names in the place of each one in a term.

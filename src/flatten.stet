@@ -4,17 +4,20 @@
 // Multiplying a condition out can give millions of rows, even if few are left in the end. So this
 // asks for a ticket that the rows so far miss, and adds only the row that covers it.
 import ./alike { Groups }
-import ./axis { Axis }
+import ./axis { Axis, Choice }
 import ./conditions { Condition, selected }
 import ./regions { Region, candidates, includes }
 import ./rows { Row, any_row, max_rows, meets, meets_any }
-import ./search { find_ticket, is_within }
+import ./search { changed_if_alike, find_ticket, is_within }
 import ./tickets { Field, Ticket }
 
 part proofs/flatten
 
 // A condition has too many rows only if it has been shown not to fit in any `max_rows` of them.
 pub type Refusal = too_many_rows | gave_up
+
+// The most consecutive numbers that are spelled out in a list, to save a filter from refusal.
+const max_stretch = 31
 
 // A condition, with an axis for each field in the order of `Field.all`.
 type Space { condition: Condition, axes: List<Axis> }
@@ -25,6 +28,15 @@ fn Space.new(condition: Condition) -> Space {
   Space { condition, axes: Field.all.map(field => Axis(condition, field)) }
 }
 
+fn Space.spelled_out(self, max_spelled: Size) -> Space {
+  claim identical(result.condition, @condition)
+
+  Space {
+    condition: @condition,
+    axes: Field.all.map(field => Axis.spelled_out(@condition, field, max_spelled)),
+  }
+}
+
 fn Space.row(self, region: Region) -> Row {
   var row = Row()
   for at, axis in @axes { row.append(axis.terms(region[at])) }
@@ -33,8 +45,15 @@ fn Space.row(self, region: Region) -> Row {
 
 // Returns a row of the multiplied-out condition that selects this ticket.
 fn Space.alternative(self, ticket: Ticket) -> Region {
+  // A term may tell a span's values apart even if the whole condition doesn't, so this goes by the
+  // examples, as `choose` does.
+  var example = copy ticket
+  for axis in @axes {
+    example = example.changed(axis.field, axis.example_for(ticket.value(axis.field)))
+  }
+
   var region = @axes.map(axis => axis.choose(_ => true))
-  @narrow(edit region, @condition, true, ticket)
+  @narrow(edit region, @condition, true, example)
   region
 }
 
@@ -74,17 +93,41 @@ fn Space.allows(self, region: Region) -> Bool {
   is_within(any_row([row]), @condition)
 }
 
-// Returns the smallest region that includes both.
+// Says whether the condition would allow the region, with just this span on one of its axes.
+fn Space.allows_slice(self, region: Region, at: Size, span: Size) -> Bool {
+  var slice = copy region
+  slice[at] = List.filled_by(region[at].size, other => other == span)
+  @allows(slice)
+}
+
+// Returns all that a row has to select if it includes both. Its gaps may still need bridging.
 fn Space.spanning(self, left: Region, right: Region) -> Region {
   List.filled_by(@axes.size, at => {
     @axes[at].rounded_up(List.filled_by(left[at].size, span => left[at][span] or right[at][span]))
   })
 }
 
-// Returns that region if the condition allows it.
+fn Space.bridged_along(self, region: Region, at: Size) -> Choice? {
+  @axes[at].bridged(region[at], span => @allows_slice(region, at, span))
+}
+
+// Returns false only if every row that includes the region would select a wrong ticket.
+fn Space.may_hold(self, region: Region) -> Bool {
+  @allows(region) and Field.all.all(field => @bridged_along(region, Int(field)) is not none)
+}
+
+// Fills in an allowed region's gaps until a row can express it. Bridging one field can get in the
+// way of the next, so none doesn't show that there's no such row.
+fn Space.bridged(self, region: Region) -> Region? {
+  var wider = copy region
+  for at in 0..@axes.size { wider[at] = try @bridged_along(wider, at) }
+  wider
+}
+
+// Looks for a row that includes both, and that the condition allows.
 fn Space.merged(self, left: Region, right: Region) -> Region? {
   region = @spanning(left, right)
-  if @allows(region) { region } else { none }
+  if @allows(region) { @bridged(region) } else { none }
 }
 
 // Stretches a region along each axis as far as the condition allows, so that it may make other rows
@@ -93,15 +136,7 @@ fn Space.widened(self, region: Region) -> Region {
   var widest = region
   for at, axis in @axes {
     choice = widest[at]
-    var slice = copy widest
-    allowed = List.filled_by(
-      choice.size,
-      span => choice[span] or {
-        slice[at] = List.filled_by(choice.size, other => other == span)
-        @allows(slice)
-      },
-    )
-
+    allowed = List.filled_by(choice.size, span => choice[span] or @allows_slice(widest, at, span))
     widest[at] = axis.widened(choice, allowed)
   }
 
@@ -194,7 +229,7 @@ fn without_redundant(take rows: List<Row>) -> List<Row> {
 type Regrouping {
   method: Method,
   spots: List<Region>,                    // the tickets that are known to need a row
-  is_allowed: Map<Region, Bool> = Map(),  // what `Space.allows` has said so far
+  is_allowed: Map<Region, Bool> = Map(),  // what `Space.may_hold` has said so far
   tries: Int = 0,
 }
 
@@ -217,7 +252,7 @@ fn Regrouping.ways(edit self, space: Space, cores: [Region], spot: Region) -> Li
   for at, core in cores {
     @tries += 1
     wider = space.spanning(core, spot)
-    if @is_allowed.get_or_insert_by(wider, () => space.allows(wider)) { ways.push((at, wider)) }
+    if @is_allowed.get_or_insert_by(wider, () => space.may_hold(wider)) { ways.push((at, wider)) }
   }
 
   if cores.size < max_rows { ways.push((cores.size, spot)) }
@@ -273,7 +308,7 @@ fn Space.regrouped(self, rows: [Row], take method: Method) -> List<Row> {
     fail if regrouping.has_tried_everything() { Refusal.too_many_rows } else { Refusal.gave_up }
   }
 
-  cores.map(core => @row(@widened(core)))
+  cores.map(core => @row(@widened(@bridged(core) else fail Refusal.gave_up)))
 }
 
 // Looks among the condition's own rows, multiplied out and merged, for a few that make all the
@@ -291,11 +326,11 @@ fn Space.fewer_than(self, rows: [Row]) -> List<Row> {
   @with_a_row_less(rows) else @picked(rows) else @regrouped(rows, :stretch)
 }
 
-// The condition selects all of these tickets, and `merged` can put no two of them in one row.
+// The condition selects all of these tickets, and no row may hold two of them.
 spec fn are_loners(space: Space, tickets: [Ticket]) -> Bool {
   every at, ticket in tickets {
     selected(space.condition, ticket) and every earlier in tickets[..at] {
-      space.merged(space.around(earlier), space.around(ticket)) is none
+      not space.may_hold(space.spanning(space.around(earlier), space.around(ticket)))
     }
   }
 }
@@ -314,6 +349,20 @@ spec fn has_ruled_out_every_way(space: Space) -> Bool {
   }
 }
 
+// Moves a ticket from the start of a range into the rest of it, where that's treated alike. The 0
+// in `replies >= 0` could share a list with any other range's bound, so it makes a poor loner.
+fn Space.moved_into_ranges(self, ticket: Ticket) -> Ticket {
+  claim selected(@condition, result) == selected(@condition, ticket)
+
+  var moved = copy ticket
+  for axis in @axes {
+    next = axis.wide_neighbor(moved.value(axis.field)) else continue
+    moved = changed_if_alike(@condition, moved, axis.field, next)
+  }
+
+  moved
+}
+
 // Returns rows that cover the condition, or none as soon as it's plain that too many are needed.
 fn Space.first_pass(self) -> List<Row>? {
   claim if result is some(rows) { covers(rows, @condition) and are_all_needed(rows) }
@@ -328,8 +377,9 @@ fn Space.first_pass(self) -> List<Row>? {
   while @missed_by(cover.rows) is some(missed) {
     invariant are_loners(self, loners)
 
-    spot = @around(missed)
-    if loners.all(loner => @merged(@around(loner), spot) is none) { loners.push(missed) }
+    ticket = @moved_into_ranges(missed)
+    spot = @around(ticket)
+    if loners.all(loner => not @may_hold(@spanning(@around(loner), spot))) { loners.push(ticket) }
     if loners.size > max_rows { return none }
 
     cover.add(self, @alternative(missed))
@@ -339,46 +389,58 @@ fn Space.first_pass(self) -> List<Row>? {
 }
 
 // Fails with a Refusal if it finds no way to fit the condition into `max_rows` rows.
-pub fn flatten(condition: Condition) -> List<Row> {
+pub fn flatten(condition: Condition, max_spelled: Size = max_stretch) -> List<Row> {
   claim if succeeds { result.size <= max_rows and are_all_needed(result) }
 
-  // Leaving names out never makes a condition need more rows, so the same grounds hold for both.
+  // Ranges are spelled out only if the filter would otherwise be refused.
+  claim before Space.spelled_out(space, _) { Space.fitted(space) failed _ }
+
+  // A refusal's reason is the one that was found with short ranges spelled out. Leaving names out
+  // never makes a condition need more rows, so the same grounds hold for the whole condition.
   claim if fails Refusal(reason) {
     any Groups.shortened(_, given) returned short {
-      given == condition and fitted(short) failed reason
+      given == condition
+        and any Space.spelled_out(_, limit) returned space {
+          space.condition == short and limit == max_spelled and Space.fitted(space) failed reason
+        }
     }
   }
 
   groups = Groups(condition)
-  rows = fitted(groups.shortened(condition))
+  plain = Space(groups.shortened(condition))
+  rows = plain.fitted() catch reason {
+    spelled = plain.spelled_out(max_spelled)
+    if spelled == plain { fail reason }
+    spelled.fitted()
+  }
+
   without_redundant(rows.map(row => groups.restored(row)))
 }
 
-fn fitted(condition: Condition) -> List<Row> {
+fn Space.fitted(self) -> List<Row> {
   claim if succeeds { result.size <= max_rows and are_all_needed(result) }
 
   // A refusal has one of two grounds: too many tickets that each need a row of their own, or too
   // many rows that are left once the impossible and redundant ones have gone.
   claim if fails {
-    has_too_many_loners(Space(condition))
+    has_too_many_loners(self)
       or (Space.fewer_than failed _
         and any Space.first_pass(_) returned some(rows) {
-          rows.size > max_rows and covers(rows, condition) and are_all_needed(rows)
+          rows.size > max_rows and covers(rows, @condition) and are_all_needed(rows)
         })
   }
 
   // The second doesn't show that other rows wouldn't fit, unless all of them were ruled out.
   claim if fails Refusal.too_many_rows {
-    has_too_many_loners(Space(condition)) or has_ruled_out_every_way(Space(condition))
+    has_too_many_loners(self) or has_ruled_out_every_way(self)
   }
 
-  space = Space(condition)
-  var rows = space.first_pass() else fail Refusal.too_many_rows
+  var rows = @first_pass() else fail Refusal.too_many_rows
   spec first_size = rows.size
   while rows.size > max_rows {
     invariant are_all_needed(rows) and (rows.size <= max_rows or first_size > max_rows)
 
-    rows = without_redundant(space.fewer_than(rows))
+    rows = without_redundant(@fewer_than(rows))
   }
 
   rows

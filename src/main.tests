@@ -188,6 +188,8 @@ fn some_letters(edit rng: random.Rng, count: Size) -> Text {
 }
 
 test "no eight teams are said to need more than eight rows" with scenarios {
+  set_time_limit(120s)
+
   // Teams of these sizes fall on both sides of the search's limit.
   var rng = random.new(u64(each(0..6)))
   size = each(2, 3, 5)

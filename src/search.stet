@@ -167,6 +167,26 @@ pub fn assuming(condition: Condition, field: Field, value: Value?) -> Condition 
   }
 }
 
+// Gives the ticket this value, unless that might change what the condition asks of other fields.
+pub fn changed_if_alike(
+  condition: Condition,
+  ticket: Ticket,
+  field: Field,
+  value: Value,
+) -> Ticket {
+  require field.can_hold(value)
+  claim selected(condition, result) == selected(condition, ticket)
+
+  if assuming(condition, field, value) != assuming(condition, field, ticket.value(field)) {
+    return ticket
+  }
+
+  changed = ticket.changed(field, value)
+  proof changing_a_field(condition, ticket, ticket, field)
+  proof changing_a_field(condition, ticket, changed, field)
+  changed
+}
+
 // Returns what's left of a group's parts, without those that are now settled. Returns none if one
 // has the `decisive` outcome, which settles the whole group.
 fn open_parts(parts: [Condition], field: Field, value: Value?, decisive: Bool) -> List<Condition>? {

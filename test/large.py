@@ -61,13 +61,30 @@ for more, warning in [("", ": no ticket can meet this condition"), (', "z"', "")
 deep = "".join(f"replies > {at} {'and' if at % 2 else 'or'} (" for at in range(999)) + "true" + ")" * 999
 expect_saved(deep, 1, lambda ticket: (ticket["replies"] or 0) > 0)
 
-# This needs 125,000 rows.
-ranges = [
-    " or ".join(f"{field} > {at * 10} and {field} < {at * 10 + 5}" for at in range(50))
-    for field in ["priority", "age_days", "replies"]
-]
-assert run(" and ".join(f"({either})" for either in ranges)).returncode == 1
-assert not saved.exists()
+numbers = ["priority", "age_days", "replies"]
+
+
+def grid(size, above, below):
+    """Each number has to be in one of 50 ranges of `size`, which have 40 numbers between them."""
+    lows = [at * (size + 40) for at in range(50)]
+    bounds = [(low - (above == ">"), low + size - (below == "<=")) for low in lows]
+    ranges = [
+        " or ".join(f"{field} {above} {low} and {field} {below} {high}" for low, high in bounds)
+        for field in numbers
+    ]
+    return " and ".join(f"({either})" for either in ranges)
+
+
+# These take 125,000 rows, or one if the ranges are short enough to spell out.
+for above, below in [(">", "<"), (">=", "<=")]:
+    refused = run(grid(32, above, below))
+    assert refused.returncode == 1 and "needs more than 8 rows" in refused.stderr
+    assert not saved.exists()
+    expect_saved(
+        grid(31, above, below),
+        1,
+        lambda ticket: all(ticket[field] is not None and ticket[field] % 71 < 31 for field in numbers),
+    )
 
 
 def unowned(size):
