@@ -182,7 +182,6 @@ pub fn changed_if_alike(
   }
 
   changed = ticket.changed(field, value)
-  proof changing_a_field(condition, ticket, ticket, field)
   proof changing_a_field(condition, ticket, changed, field)
   changed
 }
