@@ -2,9 +2,9 @@
 
 ## Open questions
 - **May a longer stretch be listed a piece at a time, in different rows?** I took "treated as it is
-  today" to mean no. So nine ranges of 40 numbers, far apart, are said to need more than 8 rows, though
-  one row could list their first halves and another their second. The alternative would get any
-  number of ranges with two ends into two rows, with lists as long as the ranges.
+  today" to mean no. So nine ranges of 40 numbers, far apart, are said to need more than 8 rows,
+  though one row could list their first halves and another their second. The alternative would get
+  any number of ranges with two ends into two rows, with lists as long as the ranges.
 
 ## Rules that must always hold
 1. A stored filter selects the same tickets as my condition, including those with blank fields.

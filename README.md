@@ -70,11 +70,11 @@ search is limited, since it could otherwise run for hours:
   there are more than 5,000.
 - If it has got the filter down to 16 rows or fewer, it also shares the tickets out among 8 afresh.
 - Each of those two stops after 50,000 tries at finding a row for a ticket.
-- If that fails, and the condition compares numbers, it's all done again with short ranges spelled out.
+- If no rows fit, it's all done again with short ranges spelled out.
 
 If it gives up, do some of the merging yourself. Write each group as one row with lists, such as
-`queue in ("A", "D") and assignee in ("f", "k", "t")`, and not as a row for each pair. A flat filter of
-at most 8 rows needs no search, and is always saved. If you can't get there, split it in two.
+`queue in ("A", "D") and assignee in ("f", "k", "t")`, and not as a row for each pair. A flat filter
+of at most 8 rows needs no search, and always fits. If you can't get there, split it in two.
 
 ## What's proved, checked and tested
 The rules are numbered as in NOTES.md. The proofs start from the condition and the samples as they
@@ -100,7 +100,7 @@ were parsed from the files that you named. They don't show that a run ends, or t
 8. A refusal is put down to too many rows only if there are those nine tickets, or if the search that
    shares tickets out came to its end within its limit. That no 8 rows could then do is only tested.
 
-It's also proved that ranges aren't spelled out until a search without that has failed.
+It's also proved that the search that spells ranges out begins only after the first has failed.
 
 **Checked on every run.** If one of these failed, the command would stop without saving.
 - Flattened rows select the same tickets as the condition. The search that checks this is proved to
@@ -124,7 +124,8 @@ It's also proved that ranges aren't spelled out until a search without that has 
 
 A condition of a few dozen terms usually takes under a second, even if it lists a thousand names.
 One with a few hundred alternatives that are all different can take several seconds, and one with
-thousands can take minutes.
+thousands can take minutes. A filter that compares numbers is searched twice before it's refused,
+which can take three times as long.
 
 ## The code
 syntax.stet parses a condition, whose meaning is in conditions.stet. flatten.stet proposes rows,
