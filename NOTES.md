@@ -1,22 +1,32 @@
 # Notes
 
 ## Open questions
-- **May a longer stretch be listed a piece at a time, in different rows?** I took "treated as it is
-  today" to mean no. So nine ranges of 40 numbers, far apart, are said to need more than 8 rows,
-  though one row could list their first halves and another their second. The alternative would get
-  any number of ranges with two ends into two rows, with lists as long as the ranges.
+- **When do facts make a long stretch short?** I took it to be wherever they leave a run of at most 31
+  consecutive numbers of it, even for only some tickets. So `replies != 20` leaves two short runs of
+  0 to 39. Given `status != "new" or replies < 20`, 0 to 19 may be listed, but 20 to 39 may not, since
+  any ticket that can have those can have all 40. A stricter reading would refuse more filters.
 
 ## Rules that must always hold
-1. A stored filter selects the same tickets as my condition, including those with blank fields.
+1. On every ticket that meets my facts, including those with blank fields, a stored filter and my
+   condition agree. If I give no facts, that's every ticket.
 2. A filter that needs too many rows is refused whole. I never get a part of it.
 3. A filter that's already flat, and fits, is stored as the very bytes that the old writer gives.
 4. Nothing is saved unless the old reader loads it and agrees with my condition on every sample.
 5. A refusal, a mistake or a crash leaves the filter that I saved before as it was.
 6. Impossible and redundant rows, and ranges that could be merged, don't cost me my filter,
    unless the search gives up.
-7. I'm warned that no ticket can meet a saved filter just when none can.
-8. If I'm told that my filter needs more than 8 rows, it does, even with short ranges spelled out.
+7. I'm warned that no ticket can meet my condition just when none meets both it and my facts.
+8. If I'm told that my filter needs more than 8 rows, it does, even with short ranges spelled out
+   and my facts relied on.
 9. Short of the search giving up, writing `< 2` or `<= 1` never decides whether my filter is saved.
+10. A stored filter never selects a ticket that my condition doesn't, even if my facts are wrong.
+11. Unless I'm told that it's relying on the facts, my filter has the bytes that it would have
+    without them.
+12. Nothing is saved if no ticket can meet my facts, or if a sample breaks them.
+13. A filter that relies on the facts names no text that my condition doesn't, and each of its rows
+    is needed for some ticket that meets them.
+14. I'm warned of just those values in my condition's `=`, `!=`, `in` and `not in` that no ticket
+    meeting my facts has in that field.
 
 ## Other rules
 - The old module is legacy/saved_filters.py. It fixes the format, the fields and the limit of 8 rows.
@@ -33,12 +43,16 @@
 - A condition may nest 999 levels deep, counting each parenthesis and each `not`.
 - Once a filter needs a range spelled out, its other short ranges may be spelled out too.
 - Spelling out never cuts between two neighboring numbers that the condition treats alike, even if
-  they were written in separate ranges.
+  they were written in separate ranges, unless the facts tell them apart.
 - A list may hold more than 31 consecutive numbers if the condition names them all. A bound names the
   numbers on both of its sides, and a number that's alone between two named ones counts as named.
+  Being named by the facts doesn't count.
+- With facts too, ranges are spelled out only if the filter doesn't fit without.
 - A flattened filter's rows may be wider than the ones that were written, may overlap, and are in no
   promised order.
 - The samples need all eight columns, once each, and others are ignored. A header with no tickets is
   allowed.
+- A mistake in the condition or the samples is reported before one in the facts.
+- A warning gives a number in its plain form, so `007` is 7.
 - If the summary can't be printed after a save, that's reported, and the exit code is still 0.
 - `--out` is replaced if it exists, but may not be one of the inputs.
