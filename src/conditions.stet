@@ -54,6 +54,9 @@ pub fn Term.selects(self, ticket: Ticket) -> Bool { @check.accepts(ticket.value(
 // An `all` of nothing selects every ticket, and an `any` of nothing selects none.
 pub type Condition = term(Term) | all(List<Condition>) | any(List<Condition>) | negated(Condition)
 
+// Facts are a condition that every ticket at the desk is said to meet. These rule out none.
+pub const no_facts = Condition.all([])
+
 pub fn Condition.selects(self, ticket: Ticket) -> Bool {
   claim result == selected(self, ticket)
 

@@ -1,4 +1,4 @@
-// flatten-filter CONDITION --tickets CSV --out FILE
+// flatten-filter CONDITION --tickets CSV [--facts FILE] --out FILE
 //
 // Fits a condition into the help desk's old format, tries it on sample tickets through the old
 // reader, and then saves it.
@@ -8,13 +8,13 @@ import glue
 import io
 import printf
 import system
-import ./conditions { Condition, selected }
+import ./conditions { Condition, no_facts, selected }
 import ./filter { Filter }
 import ./flatten { Refusal }
 import ./format { row_lines, stored_selects }
 import ./rows { max_rows }
 import ./samples { BadSamples, Disagreement, Sample, old_reader_agreed }
-import ./search { can_be_met }
+import ./search { can_be_met, find_ticket, is_impossible }
 import ./syntax
 import ./tickets { Ticket }
 import ./writer
@@ -27,8 +27,9 @@ claim before io.save(_, saved, _) {
   }
 }
 
-// There's just one condition that these claims can mean.
+// There's just one condition that these claims can mean, and one set of facts.
 claim before read_condition(_) { not read_condition called }
+claim before read_facts(_, _) { not read_facts called }
 
 // All that's ever saved is a whole Filter for the condition that was read.
 claim before io.save(_, saved, _) {
@@ -55,6 +56,17 @@ claim before io.save(out, saved, _) {
   }
 }
 
+// The facts that the command line names have been checked too, against every sample that was read.
+claim before io.save(_, _, _) {
+  any cli.read<Options>(_, _, _, _, _) returned options {
+    any read_samples(_) returned tickets {
+      any read_facts(file, checked) returned _ {
+        identical(file, options.facts?.path()) and identical(checked, tickets)
+      }
+    }
+  }
+}
+
 // The only change to any file is a save that survives a power cut.
 claim before io.save(_, _, is_durable) { is_durable }
 claim never uses files except [io.read_text, io.is_same_file, io.save]
@@ -67,11 +79,12 @@ claim never uses Console except [cli.read, cli.report, io.write_stdout]
 data Options {
   condition: cli.File,
   tickets: cli.File,  // sample tickets, on which the old reader has to agree with the condition
+  facts: cli.File?,   // a condition that every ticket meets
   out: cli.File,      // where to save the filter
 }
 
 Options is cli.Cli {
-  condition as "CONDITION", tickets as "--tickets CSV", out as "--out FILE"
+  condition as "CONDITION", tickets as "--tickets CSV", facts as "--facts FILE", out as "--out FILE"
 }
 
 table Problem        | exit_code: u8 {
@@ -98,6 +111,10 @@ fn refused(reason: Refusal) -> Failure {
   }
 }
 
+fn parse_condition(file: Path, text: Str) -> Condition {
+  syntax.parse(text) catch e { fail bad_input("{file}:{e.line}:{e.column}: {e.message}") }
+}
+
 fn read_condition(file: Path) -> Condition {
   claim if succeeds {
     any io.read_text(path, _) returned text {
@@ -105,8 +122,7 @@ fn read_condition(file: Path) -> Condition {
     }
   }
 
-  text = io.read_text(file)
-  syntax.parse(text) catch e { fail bad_input("{file}:{e.line}:{e.column}: {e.message}") }
+  parse_condition(file, io.read_text(file))
 }
 
 fn read_samples(file: Path) -> List<Sample> {
@@ -123,6 +139,31 @@ fn read_samples(file: Path) -> List<Sample> {
       csv.ParseError(bad) => bad_input("{file}:{bad.line}: {bad.kind.message()}")
     }
   }
+}
+
+// Fails unless some ticket can meet the facts, and all of these samples do.
+fn read_facts(given: Path?, tickets: [Sample]) -> Condition {
+  claim if given is none { succeeds and result == no_facts }
+  claim if succeeds and given is some(file) {
+    any io.read_text(path, _) returned text {
+      identical(path, file) and syntax.parse(text) returns parsed and parsed == result
+    }
+  }
+
+  claim if succeeds {
+    not is_impossible(result) and every sample in tickets { selected(result, sample.ticket) }
+  }
+
+  file = given else return no_facts
+  facts = parse_condition(file, io.read_text(file))
+  if find_ticket(facts) is none { fail bad_input("{file}: no ticket can meet these facts") }
+
+  breaking = tickets.filter(sample => not facts.selects(sample.ticket)).map(sample => sample.id)
+  if not breaking.is_empty() {
+    fail bad_input("nothing was saved: these sample tickets break the facts: {listed(breaking)}")
+  }
+
+  facts
 }
 
 fn listed(ids: [Text]) -> Text { printf.replace_control_chars(ids.join(", ")) }
@@ -145,12 +186,14 @@ fn summary(filter: Filter, sample_count: Size, matched: [Text]) -> Text {
 fn run(options: Options) -> Text {
   out = options.out.path()
   if io.is_same_file(out, options.condition.path())
-      or io.is_same_file(out, options.tickets.path()) {
+      or io.is_same_file(out, options.tickets.path())
+      or (options.facts is some(file) and io.is_same_file(out, file.path())) {
     fail bad_input("--out is one of the inputs")
   }
 
   condition = read_condition(options.condition.path())
   tickets = read_samples(options.tickets.path())
+  _ = read_facts(options.facts?.path(), tickets)
   filter = Filter.of(condition) catch reason { fail refused(reason) }
   stored = writer.stored_form(filter.rows)
   matched = samples.compare(stored, condition, tickets) catch e {
@@ -179,9 +222,10 @@ fn main() -> u8 {
   claim if io.save called { result == 0 or (result == 2 and io.save failed _) }
   claim io.save.calls.size <= 1
 
-  // Once both inputs have been read, only a filter's size or the old reader can stop the save.
+  // Once the inputs have been read, only a filter's size or the old reader can stop the save.
   claim if result == 1 { Filter.of failed _ }
-  claim after read_samples(_) returned _ {
+  claim after read_samples(_) returned _ { read_facts called }
+  claim after read_facts(_, _) returned _ {
     io.save called or Filter.of failed _ or samples.compare failed _
   }
 

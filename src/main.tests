@@ -257,3 +257,68 @@ test "columns that aren't needed are ignored, even if they share a name" with sc
     expect run_command(command).stdout.ends_with("matches 1 of 1 sample tickets: T1\n")
   })
 }
+
+const facts_command = "condition --tickets tickets --facts facts --out out"
+const desk_facts = """
+  status in ("new", "open", "closed") and queue is not blank
+  and customer is not blank and (status != "new" or assignee is blank)
+  """
+const desk_tickets = """
+  id,status,queue,assignee,customer,priority,age_days,replies
+  T1,open,billing,ann,Acme,1,2,1
+  T2,new,tech,,Acme,4,0,0
+  T3,closed,tech,bob,Bolt,3,65,4
+  T4,open,spam,,Acme,,40,2
+  T5,open,tech,bot,Bolt,5,70,9
+  T6,open,tech,bob,Test,2,60,3
+  T7,open,billing,bob,Bolt,,61,3
+  """
+
+fn with_facts(condition: Str, facts: Str, scene: fn()) {
+  with_tool(condition, () => {
+    write_file("tickets", desk_tickets)
+    write_file("facts", facts)
+    scene()
+  })
+}
+
+// One that's flat, one that fits, one that fits only with facts, and one that never does.
+fn conditions_of_each_size() -> List<Text> {
+  [
+    `status = "open"`,
+    with_three_nots("true"),
+    with_three_nots(`not status = "closed"`),
+    separate_rows(9),
+  ]
+}
+
+test "a facts file is reported as a condition's is, and never overwritten" with scenarios {
+  with_facts(conditions_of_each_size()[each(0..4)], "queue is empty", () => {
+    expect_refused(2, "facts:1:10: expected 'blank'", facts_command)
+    expect_refused(2, "x: no such file or folder", "{command} --facts x")
+    expect_refused(2, "--out is one of the inputs", "{command} --facts ./out")
+  })
+}
+
+test "facts that no ticket can meet are refused, before the samples are blamed" with scenarios {
+  with_facts(conditions_of_each_size()[each(0..4)], "priority > 3 and priority < 4", () => {
+    expect_refused(2, "facts: no ticket can meet these facts", facts_command)
+  })
+}
+
+test "every sample that breaks the facts is listed" with scenarios {
+  with_facts(conditions_of_each_size()[each(0..4)], desk_facts, () => {
+    write_file(
+      "tickets",
+      """
+        id,status,queue,assignee,customer,priority,age_days,replies
+        T1,open,billing,ann,Acme,1,2,1
+        T2,,tech,,Acme,4,0,0
+        T3,new,tech,,Bolt,3,65,4
+        T4,new,tech,ann,Acme,,40,2
+        """,
+    )
+    message = "nothing was saved: these sample tickets break the facts: T2, T4"
+    expect_refused(2, message, facts_command)
+  })
+}

@@ -30,10 +30,13 @@ with open("tickets.csv", "w", newline="") as file:
 saved = pathlib.Path("saved")
 
 
-def run(condition, tickets_file="tickets.csv"):
+def run(condition, tickets_file="tickets.csv", facts=None):
     saved.unlink(missing_ok=True)
     pathlib.Path("condition").write_text(condition)
     command = [os.environ["PROGRAM"], "condition", "--tickets", tickets_file, "--out", saved]
+    if facts is not None:
+        pathlib.Path("facts").write_text(facts)
+        command += ["--facts", "facts"]
     return subprocess.run(command, capture_output=True, text=True, timeout=30)
 
 
@@ -101,3 +104,8 @@ assert run(unowned(120)).returncode == run(unowned(1)).returncode
 for field, other in itertools.permutations(["status", "assignee", "customer"], 2):
     owners = " or ".join(f'{field} = "n{at}" and {other} != "n{at}"' for at in range(150))
     assert run(owners).returncode == 1
+
+# Every sample that breaks the facts is listed, however many there are.
+breaking = ", ".join(str(at) for at, ticket in enumerate(tickets) if ticket["queue"] is not None)
+refused = run("true", facts="queue is blank")
+assert refused.returncode == 2 and refused.stderr.endswith(f"break the facts: {breaking}\n")
