@@ -14,7 +14,7 @@ import ./flatten { Refusal }
 import ./format { row_lines, stored_selects }
 import ./rows { max_rows }
 import ./samples { BadSamples, Disagreement, Sample, old_reader_agreed }
-import ./search { can_be_met, find_ticket, is_impossible }
+import ./search { can_meet_both, find_ticket, is_impossible }
 import ./syntax
 import ./tickets { Ticket }
 import ./writer
@@ -169,16 +169,19 @@ fn read_facts(given: Path?, tickets: [Sample]) -> Condition {
 fn listed(ids: [Text]) -> Text { printf.replace_control_chars(ids.join(", ")) }
 
 // Returns what ends the summary's first line.
-fn warning(filter: Filter) -> Str {
-  claim result.is_empty() == any ticket: Ticket { selected(filter.condition, ticket) }
+fn warning(filter: Filter, facts: Condition) -> Str {
+  claim result.is_empty() == any ticket: Ticket {
+    selected(filter.condition, ticket) and selected(facts, ticket)
+  }
 
-  if filter.rows.any(can_be_met) { "" } else { ": no ticket can meet this condition" }
+  is_possible = filter.rows.any(row => can_meet_both(row, facts))
+  if is_possible { "" } else { ": no ticket can meet this condition" }
 }
 
-fn summary(filter: Filter, sample_count: Size, matched: [Text]) -> Text {
+fn summary(filter: Filter, facts: Condition, sample_count: Size, matched: [Text]) -> Text {
   rows = filter.rows.size.with_noun("row", "rows")
   ids = if matched.is_empty() { "" } else { ": {listed(matched)}" }
-  "saved {rows}{warning(filter)}\n"
+  "saved {rows}{warning(filter, facts)}\n"
     + "the old reader agrees, and matches {matched.size} of {sample_count} sample tickets{ids}"
 }
 
@@ -193,7 +196,7 @@ fn run(options: Options) -> Text {
 
   condition = read_condition(options.condition.path())
   tickets = read_samples(options.tickets.path())
-  _ = read_facts(options.facts?.path(), tickets)
+  facts = read_facts(options.facts?.path(), tickets)
   filter = Filter.of(condition) catch reason { fail refused(reason) }
   stored = writer.stored_form(filter.rows)
   matched = samples.compare(stored, condition, tickets) catch e {
@@ -209,7 +212,7 @@ fn run(options: Options) -> Text {
   }
 
   io.save(out, stored)
-  summary(filter, tickets.size, matched)
+  summary(filter, facts, tickets.size, matched)
 }
 
 fn report(problem: Problem, message: Str) -> u8 {

@@ -322,3 +322,26 @@ test "every sample that breaks the facts is listed" with scenarios {
     expect_refused(2, message, facts_command)
   })
 }
+
+test "a filter that only the facts rule out is saved as ever, with a warning" with scenarios {
+  (condition, stored) = each(
+    (`status = "new" and assignee = "ann"`, "status:eq:new;assignee:eq:ann"),
+    ("not queue is not blank", "queue:blank"),
+  )
+
+  with_facts(condition, desk_facts, () => {
+    expect run_command(facts_command) == CommandResult {
+      stdout: "saved 1 row: no ticket can meet this condition\n"
+        + "the old reader agrees, and matches 0 of 7 sample tickets\n",
+    }
+
+    expect read_file("out") == "FILTER/1 1\n{stored}\n"
+  })
+}
+
+test "there's no warning if one row goes with the facts, though no sample meets it" with scenarios {
+  with_facts(`queue is blank or status = "new" and queue = "sales"`, desk_facts, () => {
+    expect run_command(facts_command).stdout
+      == "saved 2 rows\nthe old reader agrees, and matches 0 of 7 sample tickets\n"
+  })
+}

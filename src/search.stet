@@ -1,5 +1,5 @@
 // Answers questions about all possible tickets, by looking for one that a condition selects.
-import ./conditions { Check, Condition, Term, selected }
+import ./conditions { Check, Condition, Term, no_facts, selected }
 import ./rows { Row, meets }
 import ./tickets { Field, Ticket, Value }
 
@@ -38,7 +38,7 @@ pub fn can_be_met(row: Row) -> Bool {
       if Field.all[..at].has(term.field) { term.selects(example) }
     }
 
-    [value, ..] = passing_values(row, field) else return false
+    [value, ..] = passing_values(row, no_facts, field) else return false
     spec example = example.changed(field, value)
   }
 
@@ -46,14 +46,44 @@ pub fn can_be_met(row: Row) -> Bool {
   true
 }
 
-// Returns the field's stand-ins that pass all of the row's checks of it.
-fn passing_values(row: Row, field: Field) -> List<Value?> {
+pub spec fn is_met_with(row: [Term], facts: Condition) -> Bool {
+  any ticket: Ticket { meets(row, ticket) and selected(facts, ticket) }
+}
+
+// Says whether any ticket meets both the row and the facts. This too reads the row's lists whole,
+// and not once for each of their values.
+pub fn can_meet_both(row: Row, facts: Condition) -> Bool {
+  claim result == is_met_with(row, facts)
+
+  var dead_ends = Set<Condition>()
+  can_be_met(row) and search_within(row, facts, edit dead_ends)
+}
+
+// Searches the facts as `search` would, but tries only values that the row allows.
+fn search_within(row: Row, facts: Condition, edit dead_ends: Set<Condition>) -> Bool {
+  proved require any ticket: Ticket { meets(row, ticket) }
+  proved require every known in dead_ends { not is_met_with(row, known) }
+  claim every known in dead_ends { not is_met_with(row, known) }
+  claim result == is_met_with(row, facts)
+
+  field = first_field(facts) else return facts.selects(Ticket.blank())
+  if dead_ends.has(facts) { return false }
+  for value in passing_values(row, facts, field) {
+    if search_within(row, assuming(facts, field, value), edit dead_ends) { return true }
+  }
+
+  dead_ends.add(facts)
+  false
+}
+
+// Returns the field's stand-ins, for the row and the facts, that pass the row's checks of it.
+fn passing_values(row: Row, facts: Condition, field: Field) -> List<Value?> {
   claim every value in result { fits(field, value) and passes(row, field, value) }
   claim if result.is_empty() {
     every ticket: Ticket { not meets(row, ticket) }
   }
 
-  condition = Condition.all(row.map(term => Condition.term(term)))
+  condition = Condition.all(row.map(term => Condition.term(term)) + [facts])
   candidates = stand_ins(condition, field)
   var values = Set.of(candidates)
   for at, term in row {

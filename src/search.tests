@@ -1,5 +1,5 @@
 import random
-import ./small_world { all_tickets, random_condition }
+import ./small_world { all_tickets, random_condition, random_term }
 import ./syntax { parse }
 
 fn is_possible(text: Str) -> Bool { find_ticket(parse(text)) is not none }
@@ -11,6 +11,14 @@ test "a ticket is found just when there is one" (seed: u64) {
     some(ticket) => expect condition.selects(ticket)
     none => expect not all_tickets().any(ticket => condition.selects(ticket))
   }
+}
+
+test "a row and the facts can both be met just when some ticket meets them" (seed: u64) {
+  var rng = random.new(seed)
+  row = List.filled_by(rng.below(4), _ => random_term(edit rng))
+  facts = random_condition(edit rng, 3)
+  expect can_meet_both(row, facts)
+    == all_tickets().any(ticket => facts.selects(ticket) and row.all(term => term.selects(ticket)))
 }
 
 test "numbers are whole, and end where 64 bits do" {

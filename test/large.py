@@ -60,6 +60,11 @@ for more, warning in [("", ": no ticket can meet this condition"), (', "z"', "")
     printed = run(f"customer in ({listed}{more}) and customer not in ({listed})", "header.csv").stdout
     assert printed.startswith(f"saved 1 row{warning}\n"), printed
 
+for status, warning in [("new", ": no ticket can meet this condition"), ("open", "")]:
+    facts = 'customer is not blank and (status != "new" or assignee is blank)'
+    printed = run(f'customer in ({listed}) and status = "{status}" and assignee = "ann"', "header.csv", facts).stdout
+    assert printed.startswith(f"saved 1 row{warning}\n"), printed
+
 # The deepest nesting that's allowed, which comes to `replies > 0`.
 deep = "".join(f"replies > {at} {'and' if at % 2 else 'or'} (" for at in range(999)) + "true" + ")" * 999
 expect_saved(deep, 1, lambda ticket: (ticket["replies"] or 0) > 0)
