@@ -17,6 +17,7 @@ import ./samples { BadSamples, Disagreement, Sample, old_reader_agreed }
 import ./search { can_meet_both, find_ticket, is_impossible }
 import ./syntax
 import ./tickets { Ticket }
+import ./typos { impossible_values }
 import ./writer
 
 // The bytes that are saved select the same tickets as the condition, blank fields included, and
@@ -181,8 +182,12 @@ fn warning(filter: Filter, facts: Condition) -> Str {
 fn summary(filter: Filter, facts: Condition, sample_count: Size, matched: [Text]) -> Text {
   rows = filter.rows.size.with_noun("row", "rows")
   ids = if matched.is_empty() { "" } else { ": {listed(matched)}" }
+  typos = impossible_values(filter.condition, facts)
+    .map(((field, value)) => { "\nwarning: {field.name} is never {syntax.written(value)}" })
+
   "saved {rows}{warning(filter, facts)}\n"
     + "the old reader agrees, and matches {matched.size} of {sample_count} sample tickets{ids}"
+    + typos.join("")
 }
 
 // Returns the summary to print.

@@ -345,3 +345,36 @@ test "there's no warning if one row goes with the facts, though no sample meets 
       == "saved 2 rows\nthe old reader agrees, and matches 0 of 7 sample tickets\n"
   })
 }
+
+fn expect_printed(lines: [Text]) {
+  expect run_command(facts_command) == CommandResult { stdout: lines.join("\n") + "\n" }
+}
+
+test "a misspelled value gets a warning, and the filter is still saved" with scenarios {
+  condition = `not status = "colsed" and not queue = "spam" and age_days < 900`
+  with_facts(condition, desk_facts, () => expect_printed([
+    "saved 4 rows",
+    "the old reader agrees, and matches 6 of 7 sample tickets: T1, T2, T3, T5, T6, T7",
+    `warning: status is never "colsed"`,
+  ]))
+}
+
+test "each impossible value gets one warning, after any for the whole filter" with scenarios {
+  condition = `status = "op\"en" and priority in (9, 3, 0, 9)`
+    + ` or status = "new" and assignee = "ann" and priority < 8`
+    + ` or status = "op\"en" and priority != 0`
+  facts = "({desk_facts}) and (priority is blank or priority >= 1 and priority <= 5)"
+  with_facts(condition, facts, () => expect_printed([
+    "saved 3 rows: no ticket can meet this condition",
+    "the old reader agrees, and matches 0 of 7 sample tickets",
+    `warning: status is never "op\"en"`,
+    "warning: priority is never 9",
+    "warning: priority is never 0",
+  ]))
+}
+
+test "a refusal prints no warnings" with scenarios {
+  with_facts(`status = "colsed" or ` + separate_rows(9), desk_facts, () => {
+    expect_refused(1, "nothing was saved: the filter still needs more than 8 rows", facts_command)
+  })
+}

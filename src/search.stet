@@ -27,6 +27,14 @@ pub fn is_within(inner: Condition, outer: Condition) -> Bool {
   find_ticket(:all([inner, :negated(outer)])) is none
 }
 
+// Says whether any ticket that the condition selects has this value.
+pub fn can_have(condition: Condition, field: Field, value: Value) -> Bool {
+  claim result
+    == any ticket: Ticket { selected(condition, ticket) and ticket.value(field) == value }
+
+  field.can_hold(value) and find_ticket(assuming(condition, field, value)) is not none
+}
+
 // Says whether any ticket meets the row. `find_ticket` would go through a list once for each of its
 // values, but a row's fields don't depend on each other, so each list is read just once here.
 pub fn can_be_met(row: Row) -> Bool {

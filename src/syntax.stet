@@ -169,3 +169,11 @@ fn parse_escape(edit input: Scanner) -> Str {
   if input.eat("\\") { return "\\" }
   fail input.error("expected a quote or a backslash after a backslash")
 }
+
+// Returns a value as it's written in a condition.
+pub fn written(value: Value) -> Text {
+  match value {
+    :text(text) => "\"" + text.replace("\\", "\\\\").replace("\"", "\\\"") + "\""
+    :number(number) => "{number}"
+  }
+}

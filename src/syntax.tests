@@ -36,6 +36,12 @@ test "text keeps its spaces, signs and escaped quotes" {
   expect parse(`customer = " Zoë #1 \"\\"`) == term(:customer, :equal(:text(` Zoë #1 "\`)))
 }
 
+test "a value is written so that it reads back" (text: Text, number: Int) {
+  name = Value.text(`\"\` + text.replace("\n", ""))
+  expect parse("queue = {written(name)}") == term(:queue, :equal(name))
+  expect parse("replies = {written(:number(number))}") == term(:replies, :equal(:number(number)))
+}
+
 test "a mistake is reported with its place" {
   expect problem("true and\n  color = 1")
     == "2:3: expected a field: status, queue, assignee, customer, priority, age_days, replies"
