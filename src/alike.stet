@@ -1,26 +1,34 @@
 // Shortens a condition that treats many names alike, such as the customers in a long list. One name
 // of each group stays in, and leads the others: a row that suits it suits them all.
-import ./conditions { Check, Condition, Term, selected }
+import ./conditions { Check, Condition, Term, no_facts, selected }
 import ./rows { Row }
 import ./search { assuming, stand_ins }
 import ./tickets { Field, Ticket, Value }
 
 pub type Groups { leaders: Map<(Field, Value), Value> }  // for each name that's left out
 
-pub fn Groups.new(condition: Condition) -> Groups {
+pub fn Groups.new(condition: Condition, facts: Condition = no_facts) -> Groups {
   var leaders = Map<(Field, Value), Value>()
   for field in Field.all.filter(field => field.kind == :text) {
-    // Two names are alike if they leave the same to be asked of the other fields.
-    var by_remainder = Map<Condition, Value>()
-    values = stand_ins(condition, field)
-    for value in values[1..values.size - 1] {
-      name = value else panic("only the first stand-in is a blank")
-      leader = by_remainder.get_or_insert(assuming(condition, field, name), name)
-      if leader != name { leaders[(field, name)] = leader }
+    // A name that's only in the facts mustn't follow one of the condition's into a row.
+    own = Set.of(names_in(condition, field))
+    for names in [own.keys(), names_in(facts, field).filter(name => not own.has(name))] {
+      // Two names are alike if they leave the same to be asked of the other fields.
+      var by_remainder = Map<(Condition, Condition), Value>()
+      for name in names {
+        remainders = (assuming(condition, field, name), assuming(facts, field, name))
+        leader = by_remainder.get_or_insert(remainders, name)
+        if leader != name { leaders[(field, name)] = leader }
+      }
     }
   }
 
   Groups { leaders }
+}
+
+fn names_in(condition: Condition, field: Field) -> List<Value> {
+  values = stand_ins(condition, field)
+  values[1..values.size - 1].map(value => value else panic("only the first stand-in is a blank"))
 }
 
 // Says whether the condition selects the ticket, if no list has the names that are left out.

@@ -26,6 +26,13 @@ test "names are restored in order, and only in their own field" {
   ] == as_written(parse(`queue not in ("a", "b", "c") and status = "a"`))
 }
 
+test "names that the facts tell apart stay in, and the facts' own aren't restored" {
+  condition = parse(`queue in ("a", "b", "c") or queue not in ("a", "b", "c")`)
+  groups = Groups(condition, parse(`queue in ("a", "c", "x", "y")`))
+  expect groups.leaders.entry_list().map(entry => (entry.key.1, entry.value))
+    == [(:text("c"), :text("a")), (:text("y"), :text("x"))]
+}
+
 test "the condition treats each name that's left out just as it does its leader" (seed: u64) {
   var rng = random.new(seed)
   condition = random_condition(edit rng, 2)

@@ -1,5 +1,5 @@
 // A filter that's fit to be stored.
-import ./conditions { Condition, selected }
+import ./conditions { Condition, no_facts, selected }
 import ./flatten { Refusal, are_all_needed, flatten }
 import ./rows { Row, any_row, as_written, is_flat, max_rows, meets_any, written_rows }
 import ./search { is_within }
@@ -20,9 +20,10 @@ pub fn Filter.of(condition: Condition) -> Filter {
   }
 
   // Any other is refused only if flattening refuses it, and keeps no impossible or redundant row.
-  claim if fails Refusal(reason) { flatten(condition) failed reason }
+  claim if fails Refusal(reason) { flatten(condition, no_facts, _) failed reason }
   claim if succeeds {
-    (is_flat(condition) and result.rows == written_rows(condition)) or are_all_needed(result.rows)
+    (is_flat(condition) and result.rows == written_rows(condition))
+      or are_all_needed(result.rows, no_facts)
   }
 
   if as_written(condition) is some(rows) and rows.size <= max_rows {

@@ -243,7 +243,7 @@ test "overlapping ranges are saved just when they fit with short stretches spell
   }
 
   (ranges, condition) = (parse(text), parse("{text} and {rest}"))
-  rows = flatten(condition, 5) catch _ {
+  rows = flatten(condition, max_spelled: 5) catch _ {
     expect not can_fit(ranges, rows_left, 5)
     return
   }

@@ -1,11 +1,11 @@
-// Looks for a few rows that select the same tickets as a condition. That they do isn't proved
-// here: filter.stet checks the answer.
+// Looks for a few rows that select only a condition's tickets, and all of those that meet the
+// facts. That they do isn't proved here: filter.stet checks the answer.
 //
 // Multiplying a condition out can give millions of rows, even if few are left in the end. So this
 // asks for a ticket that the rows so far miss, and adds only the row that covers it.
 import ./alike { Groups }
 import ./axis { Axis, Choice }
-import ./conditions { Condition, selected }
+import ./conditions { Condition, no_facts, selected }
 import ./regions { Region, candidates, includes }
 import ./rows { Row, any_row, max_rows, meets, meets_any }
 import ./search { changed_if_alike, find_ticket, is_within }
@@ -19,20 +19,22 @@ pub type Refusal = too_many_rows | gave_up
 // The most consecutive numbers that are spelled out in a list, to save a filter from refusal.
 const max_stretch = 31
 
-// A condition, with an axis for each field in the order of `Field.all`.
-type Space { condition: Condition, axes: List<Axis> }
+// A condition, with an axis for each field in the order of `Field.all`. The facts decide which
+// tickets need a row, and never what a row may select.
+type Space { condition: Condition, facts: Condition, axes: List<Axis> }
 
-fn Space.new(condition: Condition) -> Space {
-  claim identical(result.condition, condition)
+fn Space.new(condition: Condition, facts: Condition = no_facts) -> Space {
+  claim identical(result.condition, condition) and identical(result.facts, facts)
 
-  Space { condition, axes: Field.all.map(field => Axis(condition, field)) }
+  Space { condition, facts, axes: Field.all.map(field => Axis(condition, field)) }
 }
 
 fn Space.spelled_out(self, max_spelled: Size) -> Space {
-  claim identical(result.condition, @condition)
+  claim identical(result.condition, @condition) and identical(result.facts, @facts)
 
   Space {
     condition: @condition,
+    facts: @facts,
     axes: Field.all.map(field => Axis.spelled_out(@condition, field, max_spelled)),
   }
 }
@@ -143,17 +145,21 @@ fn Space.widened(self, region: Region) -> Region {
   widest
 }
 
-spec fn covers(rows: [Row], condition: Condition) -> Bool {
+spec fn needs_a_row(space: Space, ticket: Ticket) -> Bool {
+  selected(space.condition, ticket) and selected(space.facts, ticket)
+}
+
+spec fn covers(rows: [Row], space: Space) -> Bool {
   every ticket: Ticket {
-    if selected(condition, ticket) { meets_any(rows, ticket) }
+    if needs_a_row(space, ticket) { meets_any(rows, ticket) }
   }
 }
 
-// Returns a ticket that the condition selects and these rows don't.
+// Returns a ticket that needs a row, and that these rows don't select.
 fn Space.missed_by(self, rows: [Row]) -> Ticket? {
-  claim if result is some(ticket) { selected(@condition, ticket) } else { covers(rows, @condition) }
+  claim if result is some(ticket) { needs_a_row(self, ticket) } else { covers(rows, self) }
 
-  find_ticket(:all([@condition, :negated(any_row(rows))]))
+  find_ticket(:all([@condition, @facts, :negated(any_row(rows))]))
 }
 
 // Adds one row that covers all that these rows miss, if one can.
@@ -198,27 +204,31 @@ pub spec fn is_only_row_for(rows: [Row], at: Int, ticket: Ticket) -> Bool {
   every other, row in rows { meets(row, ticket) == (other == at) }
 }
 
-// Some ticket meets this row and no other, so the row is neither impossible nor redundant.
-pub spec fn is_needed(rows: [Row], at: Int) -> Bool {
-  any ticket: Ticket { is_only_row_for(rows, at, ticket) }
+// Some ticket meets the facts, this row and no other, so it's neither impossible nor redundant.
+pub spec fn is_needed(rows: [Row], at: Int, facts: Condition) -> Bool {
+  any ticket: Ticket {
+    selected(facts, ticket) and is_only_row_for(rows, at, ticket)
+  }
 }
 
-pub spec fn are_all_needed(rows: [Row]) -> Bool {
-  every at in 0..rows.size { is_needed(rows, at) }
+pub spec fn are_all_needed(rows: [Row], facts: Condition) -> Bool {
+  every at in 0..rows.size { is_needed(rows, at, facts) }
 }
 
-// Drops each row whose tickets the other rows select between them.
-fn without_redundant(take rows: List<Row>) -> List<Row> {
-  claim are_all_needed(result) and result.size <= old rows.size
-  claim every ticket: Ticket { meets_any(result, ticket) == meets_any(old rows, ticket) }
+// Drops each row whose tickets the other rows select between them, or the facts rule out.
+fn without_redundant(take rows: List<Row>, facts: Condition) -> List<Row> {
+  claim are_all_needed(result, facts) and result.size <= old rows.size
+  claim every ticket: Ticket {
+    if selected(facts, ticket) { meets_any(result, ticket) == meets_any(old rows, ticket) }
+  }
 
   var kept = rows
   for at in reverse 0..kept.size {
-    invariant at <= kept.size and every done in at..kept.size { is_needed(kept, done) }
+    invariant at <= kept.size and every done in at..kept.size { is_needed(kept, done, facts) }
 
-    proof dropping_a_row(kept, at)
+    proof dropping_a_row(kept, at, facts)
     row = kept.remove(at)
-    if not is_within(any_row([row]), any_row(kept)) { kept.insert(at, row) }
+    if not is_within(:all([any_row([row]), copy facts]), any_row(kept)) { kept.insert(at, row) }
   }
 
   kept
@@ -259,7 +269,7 @@ fn Regrouping.ways(edit self, space: Space, cores: [Region], spot: Region) -> Li
   ways
 }
 
-// Stretches these cores, and adds to them, until they cover the condition.
+// Stretches these cores, and adds to them, until they cover every ticket that needs a row.
 fn Regrouping.finished(edit self, space: Space, cores: [Region]) -> List<Region>? {
   var open = @spots.filter(spot => not cores.any(core => includes(core, spot)))
   if open.is_empty() {
@@ -326,10 +336,10 @@ fn Space.fewer_than(self, rows: [Row]) -> List<Row> {
   @with_a_row_less(rows) else @picked(rows) else @regrouped(rows, :stretch)
 }
 
-// The condition selects all of these tickets, and no row may hold two of them.
+// All of these tickets need a row, and no row may hold two of them.
 spec fn are_loners(space: Space, tickets: [Ticket]) -> Bool {
   every at, ticket in tickets {
-    selected(space.condition, ticket) and every earlier in tickets[..at] {
+    needs_a_row(space, ticket) and every earlier in tickets[..at] {
       not space.may_hold(space.spanning(space.around(earlier), space.around(ticket)))
     }
   }
@@ -352,20 +362,21 @@ spec fn has_ruled_out_every_way(space: Space) -> Bool {
 // Moves a ticket from the start of a range into the rest of it, where that's treated alike. The 0
 // in `replies >= 0` could share a list with any other range's bound, so it makes a poor loner.
 fn Space.moved_into_ranges(self, ticket: Ticket) -> Ticket {
-  claim selected(@condition, result) == selected(@condition, ticket)
+  claim needs_a_row(self, result) == needs_a_row(self, ticket)
 
+  both = Condition.all([@condition, @facts])
   var moved = copy ticket
   for axis in @axes {
     next = axis.wide_neighbor(moved.value(axis.field)) else continue
-    moved = changed_if_alike(@condition, moved, axis.field, next)
+    moved = changed_if_alike(both, moved, axis.field, next)
   }
 
   moved
 }
 
-// Returns rows that cover the condition, or none as soon as it's plain that too many are needed.
+// Returns rows that miss no ticket, or none as soon as it's plain that too many are needed.
 fn Space.first_pass(self) -> List<Row>? {
-  claim if result is some(rows) { covers(rows, @condition) and are_all_needed(rows) }
+  claim if result is some(rows) { covers(rows, self) and are_all_needed(rows, @facts) }
   claim if result is none { has_too_many_loners(self) }
 
   var cover = Cover {}
@@ -385,12 +396,16 @@ fn Space.first_pass(self) -> List<Row>? {
     cover.add(self, @alternative(missed))
   }
 
-  without_redundant(cover.rows)
+  without_redundant(cover.rows, @facts)
 }
 
 // Fails with a Refusal if it finds no way to fit the condition into `max_rows` rows.
-pub fn flatten(condition: Condition, max_spelled: Size = max_stretch) -> List<Row> {
-  claim if succeeds { result.size <= max_rows and are_all_needed(result) }
+pub fn flatten(
+  condition: Condition,
+  facts: Condition = no_facts,
+  max_spelled: Size = max_stretch,
+) -> List<Row> {
+  claim if succeeds { result.size <= max_rows and are_all_needed(result, facts) }
 
   // Ranges are spelled out only if the filter would otherwise be refused.
   claim before Space.spelled_out(space, _) { Space.fitted(space) failed _ }
@@ -400,25 +415,31 @@ pub fn flatten(condition: Condition, max_spelled: Size = max_stretch) -> List<Ro
   claim if fails Refusal(reason) {
     any Groups.shortened(_, given) returned short {
       given == condition
-        and any Space.spelled_out(_, limit) returned space {
-          space.condition == short and limit == max_spelled and Space.fitted(space) failed reason
+        and any Groups.shortened(_, given_facts) returned short_facts {
+          given_facts == facts
+            and any Space.spelled_out(_, limit) returned space {
+              space.condition == short
+                and space.facts == short_facts
+                and limit == max_spelled
+                and Space.fitted(space) failed reason
+            }
         }
     }
   }
 
-  groups = Groups(condition)
-  plain = Space(groups.shortened(condition))
+  groups = Groups(condition, facts)
+  plain = Space(groups.shortened(condition), groups.shortened(facts))
   rows = plain.fitted() catch reason {
     spelled = plain.spelled_out(max_spelled)
     if spelled == plain { fail reason }
     spelled.fitted()
   }
 
-  without_redundant(rows.map(row => groups.restored(row)))
+  without_redundant(rows.map(row => groups.restored(row)), facts)
 }
 
 fn Space.fitted(self) -> List<Row> {
-  claim if succeeds { result.size <= max_rows and are_all_needed(result) }
+  claim if succeeds { result.size <= max_rows and are_all_needed(result, @facts) }
 
   // A refusal has one of two grounds: too many tickets that each need a row of their own, or too
   // many rows that are left once the impossible and redundant ones have gone.
@@ -426,7 +447,7 @@ fn Space.fitted(self) -> List<Row> {
     has_too_many_loners(self)
       or (Space.fewer_than failed _
         and any Space.first_pass(_) returned some(rows) {
-          rows.size > max_rows and covers(rows, @condition) and are_all_needed(rows)
+          rows.size > max_rows and covers(rows, self) and are_all_needed(rows, @facts)
         })
   }
 
@@ -438,9 +459,9 @@ fn Space.fitted(self) -> List<Row> {
   var rows = @first_pass() else fail Refusal.too_many_rows
   spec first_size = rows.size
   while rows.size > max_rows {
-    invariant are_all_needed(rows) and (rows.size <= max_rows or first_size > max_rows)
+    invariant are_all_needed(rows, @facts) and (rows.size <= max_rows or first_size > max_rows)
 
-    rows = without_redundant(@fewer_than(rows))
+    rows = without_redundant(@fewer_than(rows), @facts)
   }
 
   rows

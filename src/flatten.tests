@@ -1,5 +1,9 @@
+import random
 import ./rows { as_written }
+import ./small_world { all_tickets, random_condition }
 import ./syntax { parse }
+import ./tickets { Value }
+import ./writer { stored_form }
 
 test "two rows become one where the others cover the rest of them" {
   // This selects tickets in which some of three fields are blank, but not all. None of these four
@@ -9,7 +13,7 @@ test "two rows become one where the others cover the rest of them" {
       or queue is blank and assignee is not blank or queue is not blank and assignee is blank
     """)
   four = as_written(condition) else panic("the condition is flat")
-  expect without_redundant(four) == four
+  expect without_redundant(four, no_facts) == four
 
   space = Space(condition)
   three = space.with_a_row_less(four) else panic("three rows are enough")
@@ -84,4 +88,59 @@ test "eight of the written rows are found, though the first pass keeps the redun
   condition = parse(each(flat, "status = \"open\" and ({flat})"))
   expect Space(condition).first_pass()?.size == names.size
   expect flatten(condition) succeeds
+}
+
+fn stored_rows(condition: Str, facts: Str) -> List<Text> {
+  stored_form(flatten(parse(condition), parse(facts))).lines()[1..].map(line => "{line}").sorted()
+}
+
+test "a row that the facts rule out is dropped, and the others stay as wide as the condition" {
+  expect stored_rows(
+    `not status = "closed" and not assignee = "bot"`,
+    `status in ("new", "open", "closed") and priority > 0`,
+  ) == ["status:ne:closed;assignee:blank", "status:ne:closed;assignee:ne:bot"]
+}
+
+test "a row never leans on the facts to leave a ticket out" {
+  expect stored_rows(`status = "new" and assignee is blank`, `status != "new" or assignee is blank`)
+    == ["status:eq:new;assignee:blank"]
+}
+
+fn texts_in(row: Row) -> List<Text> {
+  row.flat_map(term => {
+    values: List<Value> = match term.check {
+      :equal(value) | :not_equal(value) => [value]
+      :one_of(listed) | :none_of(listed) => listed
+      else => []
+    }
+
+    values.filter_map(value => if value is :text(text) { "{text}" } else { none })
+  })
+}
+
+fn terms_in(condition: Condition) -> Row {
+  match condition {
+    :term(term) => [term]
+    :all(parts) | :any(parts) => parts.flat_map(terms_in)
+    :negated(inner) => terms_in(inner)
+  }
+}
+
+test "rows miss only tickets that break the facts, are all needed, and name no new text" (
+  seed: u64,
+) {
+  var rng = random.new(seed)
+  (condition, facts) = (random_condition(edit rng, 3), random_condition(edit rng, 2))
+  rows = flatten(condition, facts) catch _ { return }
+  var needed = Set<Row>()
+  for ticket in all_tickets() {
+    met = rows.filter(row => row.all(term => term.selects(ticket)))
+    expect met.is_empty() or condition.selects(ticket)
+    if not facts.selects(ticket) { continue }
+    expect met.is_empty() != condition.selects(ticket)
+    if met is [only] { needed.add(only) }
+  }
+
+  expect needed.size == rows.size
+  expect Set.of(texts_in(terms_in(condition))).has_all(Set.of(rows.flat_map(texts_in)))
 }
