@@ -8,7 +8,7 @@ import ./axis { Axis, Choice }
 import ./conditions { Condition, no_facts, selected }
 import ./regions { Region, candidates, includes }
 import ./rows { Row, any_row, max_rows, meets, meets_any }
-import ./search { changed_if_alike, find_ticket, is_within }
+import ./search { can_meet_both, changed_if_alike, find_ticket, is_within }
 import ./tickets { Field, Ticket }
 
 part proofs/flatten
@@ -95,11 +95,30 @@ fn Space.allows(self, region: Region) -> Bool {
   is_within(any_row([row]), @condition)
 }
 
-// Says whether the condition would allow the region, with just this span on one of its axes.
+// Returns the region with just this span on one of its axes.
+fn slice(region: Region, at: Size, span: Size) -> Region {
+  var sliced = copy region
+  sliced[at] = List.filled_by(region[at].size, other => other == span)
+  sliced
+}
+
 fn Space.allows_slice(self, region: Region, at: Size, span: Size) -> Bool {
-  var slice = copy region
-  slice[at] = List.filled_by(region[at].size, other => other == span)
-  @allows(slice)
+  @allows(slice(region, at, span))
+}
+
+// Cuts a row down to what it needs for the tickets that meet the facts, so that it merges more
+// easily. It has to have one such ticket.
+fn Space.trimmed(self, region: Region) -> Region {
+  if @facts == no_facts { return region }
+  List.filled_by(@axes.size, at => {
+    (axis, choice) = (@axes[at], region[at])
+    needed = List.filled_by(choice.size, span => {
+      choice[span] and can_meet_both(@row(slice(region, at, span)), @facts)
+    })
+
+    axis.bridged(axis.rounded_up(needed), span => choice[span])
+      else panic("the row itself expresses a choice that includes this one")
+  })
 }
 
 // Returns all that a row has to select if it includes both. Its gaps may still need bridging.
@@ -393,7 +412,7 @@ fn Space.first_pass(self) -> List<Row>? {
     if loners.all(loner => not @may_hold(@spanning(@around(loner), spot))) { loners.push(ticket) }
     if loners.size > max_rows { return none }
 
-    cover.add(self, @alternative(missed))
+    cover.add(self, @trimmed(@alternative(missed)))
   }
 
   without_redundant(cover.rows, @facts)

@@ -106,6 +106,11 @@ test "a row never leans on the facts to leave a ticket out" {
     == ["status:eq:new;assignee:blank"]
 }
 
+test "rows that differ in two fields become one, where the facts rule out the rest of them" {
+  owners = List.filled_by(20, at => "customer = \"c{at}\" and assignee != \"a{at}\"")
+  expect stored_rows(owners.join(" or "), `assignee in ("ann", "bob")`).size == 1
+}
+
 fn texts_in(row: Row) -> List<Text> {
   row.flat_map(term => {
     values: List<Value> = match term.check {
