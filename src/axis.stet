@@ -1,12 +1,12 @@
 // Cuts a field's values into the spans that a condition can tell apart, and turns a choice of spans
 // into terms. This is where ranges get merged, and where the old format's limits on a row apply.
-import ./conditions { Check, Condition, Term }
-import ./search { assuming, is_within, stand_ins }
+import ./conditions { Check, Condition, Term, no_facts }
+import ./search { assuming, find_ticket, is_within, stand_ins }
 import ./tickets { Field, Value }
 
 // Consecutive numbers, with both ends included. If the condition leaves some of them unnamed,
-// `unnamed` is one of those.
-data Stretch { low: Int, high: Int, unnamed: Int? }
+// `unnamed` is one of those, and they may be spelled out only if `is_short`.
+data Stretch { low: Int, high: Int, unnamed: Int?, is_short: Bool = false }
 
 fn Stretch.size(self) -> i128 { i128(@high) - @low + 1 }
 
@@ -61,31 +61,77 @@ pub fn Axis.new(condition: Condition, field: Field) -> Axis {
 
 // Returns an axis that's the same however the condition's bounds are written. Its spans take in all
 // the neighboring numbers that are treated alike, so a long range isn't short for being in pieces.
-pub fn Axis.spelled_out(condition: Condition, field: Field, max_spelled: Size) -> Axis {
+// They're cut again only where the facts change which tickets need a row.
+pub fn Axis.spelled_out(
+  condition: Condition,
+  field: Field,
+  max_spelled: Size,
+  facts: Condition = no_facts,
+) -> Axis {
   // Here a bound names the numbers on both of its sides, as `< 2` and `<= 1` do between them.
-  pieces = Axis(:all([condition, with_bounds_reworded(condition)]), field)
-  is_uncut = pieces.spans.size == 2
-  if field.kind == :text or is_uncut { return pieces }
+  both_ways = Condition.all([condition, with_bounds_reworded(condition)])
+  own = Axis(both_ways, field)
+  is_uncut = own.spans.size == 2
+  if field.kind == :text or is_uncut { return own }
 
-  var spans = List<Span>(), earlier = Condition.any([])
-  for piece in pieces.spans {
-    remainder = assuming(condition, field, piece.example())
-    if piece is :numbers(next)
-        and spans.last() is some(:numbers(last))
-        and are_same(earlier, remainder) {
-      spans[spans.size - 1] = :numbers(Stretch {
-        low: last.low,
-        high: next.high,
-        unnamed: last.unnamed else next.unnamed,
-      })
-    } else {
-      spans.push(piece)
+  // The facts cut these pieces finer, but name none of their numbers.
+  named = Set.of(own.stretches().filter(piece => piece.unnamed is none).map(piece => piece.low))
+  pieces = Axis(:all([both_ways, facts]), field).stretches().map(piece => {
+    Stretch { ..piece, unnamed: if named.has(piece.low) { none } else { piece.low } }
+  })
+
+  var spans: List<Span> = [:blank]
+  for alike in grouped(pieces, condition, field) {
+    whole = joined(alike)
+    needed = Condition.all([assuming(condition, field, :number(whole.low)), copy facts])
+    parts = grouped(alike, needed, field).map(joined)
+    needs = parts.map(part => assuming(needed, field, :number(part.low)))
+    for at, part in parts {
+      is_short = whole.size() <= max_spelled or is_in_short_run(parts, needs, at, max_spelled)
+      spans.push(:numbers(Stretch { ..part, is_short }))
     }
-
-    earlier = remainder
   }
 
   Axis { field, spans, max_spelled }
+}
+
+fn Axis.stretches(self) -> List<Stretch> {
+  @spans.filter_map(span => if span is :numbers(stretch) { stretch } else { none })
+}
+
+// Groups the neighboring pieces that the condition treats alike.
+fn grouped(pieces: [Stretch], condition: Condition, field: Field) -> List<List<Stretch>> {
+  var groups = List<List<Stretch>>(), earlier = Condition.any([])
+  for piece in pieces {
+    remainder = assuming(condition, field, :number(piece.low))
+    if groups.is_empty() or not are_same(earlier, remainder) { groups.push([]) }
+    groups[groups.size - 1].push(piece)
+    earlier = remainder
+  }
+
+  groups
+}
+
+fn joined(pieces: [Stretch]) -> Stretch {
+  unnamed = pieces.filter_map(piece => piece.unnamed).first()
+  Stretch { low: pieces[0].low, high: pieces[pieces.size - 1].high, unnamed }
+}
+
+// Says whether some ticket needs this part of a stretch, and only a short run of numbers around it.
+// Facts that merely cut a long stretch in two mustn't let it be listed a piece at a time. `needs`
+// has what the other fields have to meet, for a ticket in each part to need a row.
+fn is_in_short_run(parts: [Stretch], needs: [Condition], at: Size, max_spelled: Size) -> Bool {
+  for first in reverse 0..=at {
+    too_far = parts.partition_point(part => i128(part.high) - parts[first].low < max_spelled)
+    if too_far <= at { break }
+
+    var run: List<Condition> = [needs[at]]
+    if first > 0 { run.push(:negated(needs[first - 1])) }
+    if too_far < parts.size { run.push(:negated(:all(needs[at..=too_far]))) }
+    if find_ticket(:all(run)) is not none { return true }
+  }
+
+  false
 }
 
 fn are_same(left: Condition, right: Condition) -> Bool {
@@ -150,7 +196,7 @@ pub fn Axis.wide_neighbor(self, value: Value?) -> Value? {
 fn Axis.is_wide(self, at: Size) -> Bool {
   match @spans[at] {
     :blank | :text(_) => false
-    :numbers(stretch) => stretch.unnamed is not none and stretch.size() > @max_spelled
+    :numbers(stretch) => stretch.unnamed is not none and not stretch.is_short
     :other_texts(_) => true
   }
 }
@@ -216,7 +262,7 @@ fn Axis.can_list(self, choice: Choice) -> Bool {
       continue
     }
 
-    if span is :other_texts(_) { return false }
+    if @is_wide(at) { return false }
     :numbers(stretch) = span else continue
     run_size += stretch.size()
     is_spelled = is_spelled or stretch.unnamed is not none

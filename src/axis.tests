@@ -68,6 +68,26 @@ test "a long stretch of single values is listed, whichever way its bound is writ
     == "replies:nin:2,3,4,5,6,7,8"
 }
 
+// Returns the ends of each span that may be listed, with stretches of up to 4 spelled out.
+fn listable(condition: Str, facts: Str) -> List<(Int, Int)> {
+  axis = Axis.spelled_out(parse(condition), :replies, 4, parse(facts))
+  axis.stretches().filter(stretch => stretch.is_short).map(stretch => (stretch.low, stretch.high))
+}
+
+test "facts make a stretch short where they leave few numbers of it in a row" {
+  expect listable("replies < 4", "replies >= 0") == [(0, 3)]
+  expect listable("replies < 4", "replies >= -1") == []
+  expect listable("replies < 99", "replies in (5, 50, 51)") == [(5, 5), (50, 51)]
+  expect listable("replies < 9", "replies >= 0 and replies != 4") == [(0, 3), (5, 8)]
+}
+
+test "facts don't make a stretch short by naming its numbers, or by cutting it in two" {
+  expect listable("replies < 9", "replies in (1, 2, 3, 4, 5)") == []
+  expect listable("replies < 8", "replies >= 0 and replies < 4 or replies >= 4") == []
+  expect listable("replies < 8", `replies >= 0 and (status != "new" or replies < 4)`) == [(0, 3)]
+  expect listable("replies < 8", `replies >= 0 and (status != "new" or replies < 5)`) == []
+}
+
 test "a gap that adds up to too many numbers is bridged where that's allowed" {
   // The spans are a blank, the negative numbers, 0 to 3, 4 to 7, and the rest.
   condition = parse("replies < 0 or replies > 7 or replies < 4 and queue is blank")

@@ -1,7 +1,7 @@
 // A slow, exact answer to whether a condition on the small world's fields can fit, which tries
 // every way to share its tickets out among the rows. It's written from README.md and NOTES.md, and
 // on purpose uses none of the code that flattens or searches.
-import ./conditions { Condition }
+import ./conditions { Condition, no_facts }
 import ./rows { Row }
 import ./small_world { fields, values_of }
 import ./syntax { parse }
@@ -14,7 +14,8 @@ const blank_bit = 1
 
 type Model {
   selected: List<Block>,  // one for each ticket that the condition selects
-  rejected: List<Block>,  // between them, all the other tickets
+  needed: List<Block>,    // those of them that meet the facts
+  rejected: List<Block>,  // between them, all the tickets that aren't selected
   everything: Block,
   named: Block,              // the values that may be listed, however many of them are consecutive
   listable: Block = [0; 3],  // those, and the numbers of short stretches
@@ -51,10 +52,10 @@ fn model_values(condition: Condition, field: Field) -> List<Value?> {
 }
 
 // A number that's alone between two named ones counts as named.
-fn named_bits(condition: Condition, field: Field) -> Int {
+fn named_bits(condition: Condition, field: Field, values: [Value?]) -> Int {
   named = named_numbers(condition, field)
   var bits = 0
-  for at, value in model_values(condition, field) {
+  for at, value in values {
     is_in_range = value is some(:number(number))
       and not named.has(number)
       and not (named.has(number - 1) and named.has(number + 1))
@@ -64,16 +65,18 @@ fn named_bits(condition: Condition, field: Field) -> Int {
   bits
 }
 
-fn Model.new(condition: Condition, max_spelled: Int) -> Model {
-  values = fields.map(field => model_values(condition, field))
-  var selected = List<Block>(), rejected = List<Block>()
+fn Model.new(condition: Condition, max_spelled: Int, facts: Condition) -> Model {
+  values = fields.map(field => model_values(:all([condition, facts]), field))
+  var selected = List<Block>(), needed = List<Block>(), rejected = List<Block>()
   for first, first_value in values[0] {
     for second, second_value in values[1] {
       ticket = Ticket.blank().changed(fields[0], first_value).changed(fields[1], second_value)
       var others = 0
       for third, third_value in values[2] {
-        if condition.selects(ticket.changed(fields[2], third_value)) {
+        whole = ticket.changed(fields[2], third_value)
+        if condition.selects(whole) {
           selected.push([1 << first, 1 << second, 1 << third])
+          if facts.selects(whole) { needed.push([1 << first, 1 << second, 1 << third]) }
         } else {
           others |= 1 << third
         }
@@ -85,9 +88,10 @@ fn Model.new(condition: Condition, max_spelled: Int) -> Model {
 
   var model = Model {
     selected,
+    needed,
     rejected,
     everything: block(at => (1 << values[at].size) - 1),
-    named: block(at => named_bits(condition, fields[at])),
+    named: block(at => named_bits(condition, fields[at], values[at])),
     max_spelled,
   }
 
@@ -98,20 +102,44 @@ fn Model.new(condition: Condition, max_spelled: Int) -> Model {
 // Returns the numbers in short stretches. A stretch is all the neighbors that are treated alike.
 fn Model.short_bits(self, at: Int, value_count: Int) -> Int {
   var bits = 0, start = 1
-  for end in 2..value_count {
-    if @selected_with(at, 1 << end) == @selected_with(at, 1 << start) { continue }
-    if start > 1 and end - start <= @max_spelled { bits |= (1 << end) - (1 << start) }
+  for end in 2..=value_count {
+    if end < value_count and @selected_with(at, 1 << end) == @selected_with(at, 1 << start) {
+      continue
+    }
+
+    stretch = (1 << end) - (1 << start)
+    bits |= @short_runs(stretch, value_count)
+
+    // The facts may leave only a little of it, for tickets that are the same in their other fields.
+    for _, alike in @needed.group_by(ticket => without(ticket, at)) {
+      bits |= @short_runs(stretch & alike.sum(ticket => ticket[at]), value_count)
+    }
+
     start = end
   }
 
   bits
 }
 
+// Returns the short runs among these numbers. One that reaches the first or the last has no end.
+fn Model.short_runs(self, numbers: Int, value_count: Int) -> Int {
+  var bits = 0, start = 1
+  for end in 1..value_count {
+    if (numbers & (1 << end)) != 0 { continue }
+    if start > 1 and end - start <= @max_spelled { bits |= (1 << end) - (1 << start) }
+    start = end + 1
+  }
+
+  bits
+}
+
+fn without(ticket: Block, at: Int) -> Block {
+  block(other => if other == at { 0 } else { ticket[other] })
+}
+
 // Returns the other fields of the selected tickets that have this value.
 fn Model.selected_with(self, at: Int, bit: Int) -> List<Block> {
-  @selected
-    .filter(ticket => ticket[at] == bit)
-    .map(ticket => block(other => if other == at { 0 } else { ticket[other] }))
+  @selected.filter(ticket => ticket[at] == bit).map(ticket => without(ticket, at))
 }
 
 fn block(bits: fn(Int) -> Int) -> Block { [bits(0), bits(1), bits(2)] }
@@ -187,7 +215,7 @@ fn Model.stretched(self, row: Block, ticket: Block) -> Block? {
 }
 
 fn Model.can_finish(self, rows: [Block], limit: Int) -> Bool {
-  missed = @selected.filter(ticket => not rows.any(row => overlap(row, ticket)))
+  missed = @needed.filter(ticket => not rows.any(row => overlap(row, ticket)))
 
   // Any missed ticket would do, but the one with the fewest choices is the quickest.
   ticket =
@@ -201,13 +229,18 @@ fn Model.can_finish(self, rows: [Block], limit: Int) -> Bool {
 }
 
 // Says whether the row lists only what may be listed for this condition.
-pub fn are_lists_allowed(condition: Condition, row: Row, max_spelled: Int) -> Bool {
-  model = Model(condition, max_spelled)
+pub fn are_lists_allowed(
+  condition: Condition,
+  row: Row,
+  max_spelled: Int,
+  facts: Condition = no_facts,
+) -> Bool {
+  model = Model(condition, max_spelled, facts)
   row.all(term => {
     at = fields.find(term.field) else return true
     :one_of(listed) | :none_of(listed) = term.check else return true
     var bits = 0
-    for position, value in model_values(condition, term.field) {
+    for position, value in model_values(:all([condition, facts]), term.field) {
       if value is some(given) and listed.has(given) { bits |= 1 << position }
     }
 
@@ -215,22 +248,27 @@ pub fn are_lists_allowed(condition: Condition, row: Row, max_spelled: Int) -> Bo
   })
 }
 
-pub fn can_fit(condition: Condition, limit: Int, max_spelled: Int = 31) -> Bool {
-  var model = Model(condition, max_spelled)
+pub fn can_fit(
+  condition: Condition,
+  limit: Int,
+  max_spelled: Int = 31,
+  facts: Condition = no_facts,
+) -> Bool {
+  var model = Model(condition, max_spelled, facts)
 
   // Starting from the tickets that can share a row with few others shortens the search.
-  ranked = model.selected.map(ticket => {
-    (model.selected.count(other => model.stretched(ticket, other) is not none), ticket)
+  ranked = model.needed.map(ticket => {
+    (model.needed.count(other => model.stretched(ticket, other) is not none), ticket)
   })
 
-  model.selected = ranked.sorted_by(pair => pair.0).map(pair => pair.1)
+  model.needed = ranked.sorted_by(pair => pair.0).map(pair => pair.1)
   model.can_finish([], limit)
 }
 
-fn fewest(text: Str, max_spelled: Int = 31) -> Int {
+fn fewest(text: Str, max_spelled: Int = 31, facts: Str = "true") -> Int {
   condition = parse(text)
   var count = 0
-  while not can_fit(condition, count, max_spelled) { count += 1 }
+  while not can_fit(condition, count, max_spelled, parse(facts)) { count += 1 }
   count
 }
 
@@ -250,4 +288,15 @@ test "the model counts the rows of conditions that can be worked out by hand" {
       and (status is blank or priority is blank or replies is blank)
     """)
     == 3
+}
+
+test "the model counts rows that rely on facts" {
+  expect fewest("not priority < 3", facts: "priority is not blank") == 1
+  expect fewest("not priority < 1", facts: "priority is blank or priority >= 1") == 2
+
+  two_ranges = "replies < 4 or replies >= 10 and replies <= 12"
+  expect fewest(two_ranges, 4, "replies >= 0") == 1
+  expect fewest(two_ranges, 4, "replies >= -1") == 2
+  expect fewest(two_ranges, 4, "replies in (-1, 0, 1, 2, 3, 10)") == 2
+  expect fewest(two_ranges, 4, "replies >= -1 and replies != 1") == 1
 }

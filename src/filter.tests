@@ -252,6 +252,65 @@ test "overlapping ranges are saved just when they fit with short stretches spell
   expect rows.all(row => are_lists_allowed(ranges, row, 5))
 }
 
+// These may bound a field, leave holes in it, or do either for only some tickets.
+fn random_facts(edit rng: random.Rng) -> Text {
+  joined(1 + rng.below(3), "and", _ => match rng.below(5) {
+    0 => "replies >= {rng.below(8)} and replies <= {20 + rng.below(18)}"
+    1 => "not ({random_range(edit rng)})"
+    2 => "status != \"new\" or not ({random_range(edit rng)})"
+    3 => "status = \"new\" or {random_range(edit rng)} or {random_range(edit rng)}"
+    else => "priority >= 1 and priority <= 5"
+  })
+}
+
+// Each `not` that's added to the ranges halves the rows that are left for them.
+fn expect_saved_if_it_fits(text: Str, facts: Condition, not_count: Size) {
+  nots = joined(not_count, "and", at => "not {["queue", "assignee", "customer"][at]} = \"a\"")
+  (ranges, condition) = (parse(text), parse("({text}) and {nots}"))
+  rows = flatten(condition, facts, 5) catch _ {
+    expect not can_fit(ranges, max_rows >> not_count, 5, facts)
+    return
+  }
+
+  expect is_within(any_row(rows), condition) and is_within(:all([condition, facts]), any_row(rows))
+  expect rows.all(row => are_lists_allowed(ranges, row, 5, facts))
+}
+
+test "with facts too, overlapping ranges are saved just when they fit" {
+  var rng = random.new(u64(each(0..12)))
+  (text, facts) = (random_ranges(edit rng), parse(random_facts(edit rng)))
+  expect_saved_if_it_fits(text, facts, 2 + rng.below(2))
+}
+
+test "long ranges that the facts cut into are saved just when they fit" {
+  var rng = random.new(u64(each(0..60))), ranges = List<Text>(), facts = List<Text>()
+  for at in 0..2 + rng.below(2) {
+    (low, high) = (at * 16, at * 16 + 5 + rng.below(4))
+    ranges.push(written_range(edit rng, low, high))
+    for _ in 0..1 + rng.below(2) {
+      from = low + rng.below(7)
+      whose = ["true", `status = "new"`, `not status = "new"`][rng.below(3)]
+      facts.push("not ({whose} and {written_range(edit rng, from, from + rng.below(6))})")
+    }
+  }
+
+  expect_saved_if_it_fits(ranges.join(" or "), parse(facts.join(" and ")), 2 + rng.below(2))
+}
+
+test "near the limit, a filter is refused with facts just when no eight rows would do" {
+  var rng = random.new(u64(each(0..30)))
+  condition = if each(true, false) {
+    Condition.negated(random_rows(edit rng, 12, 3))
+  } else {
+    random_rows(edit rng, 24, 4)
+  }
+
+  facts = Condition.negated(random_rows(edit rng, 2, 2))
+  _ = flatten(condition, facts) catch reason {
+    expect reason == :too_many_rows and not can_fit(condition, max_rows, facts: facts)
+  }
+}
+
 // Puts `count` names in the place of each one in a term.
 fn multiplied(term: Term, count: Size) -> Term {
   if term.field.kind == :number { return term }

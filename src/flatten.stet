@@ -35,7 +35,7 @@ fn Space.spelled_out(self, max_spelled: Size) -> Space {
   Space {
     condition: @condition,
     facts: @facts,
-    axes: Field.all.map(field => Axis.spelled_out(@condition, field, max_spelled)),
+    axes: Field.all.map(field => Axis.spelled_out(@condition, field, max_spelled, @facts)),
   }
 }
 
