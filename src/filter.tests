@@ -311,6 +311,33 @@ test "near the limit, a filter is refused with facts just when no eight rows wou
   }
 }
 
+fn rows_given(condition: Str, facts: Str) -> List<Row> {
+  Filter.given_facts(parse(condition), parse(facts)).rows
+}
+
+test "with facts too, no range is spelled out in a filter that fits without" {
+  rows = rows_given(
+    "(replies < 3 or replies > 6) and not priority = 1 and {three_nots}",
+    """
+      queue is not blank and customer is not blank
+      """,
+  )
+  expect rows.size == 8
+}
+
+test "three long ranges that the facts make short share their rows" {
+  ranges = "replies < 3 or replies >= 100 and replies <= 200 or replies > 1000"
+  facts = "replies >= 0 and replies <= 110 or replies > 190 and replies <= 1010"
+  expect rows_given("({ranges}) and {three_nots}", facts).size == 8
+}
+
+test "facts that only cut long stretches in two don't get them listed a piece at a time" {
+  ranges = joined(9, "or", at => "replies >= {at * 100} and replies < {at * 100 + 40}")
+  halves = joined(9, "or", at => "replies >= {at * 100} and replies < {at * 100 + 20}")
+  expect rows_given(ranges, "status != \"new\" or {halves}") fails Refusal.too_many_rows
+  expect rows_given(ranges, halves).size == 1
+}
+
 // Puts `count` names in the place of each one in a term.
 fn multiplied(term: Term, count: Size) -> Term {
   if term.field.kind == :number { return term }

@@ -20,11 +20,24 @@ import ./tickets { Ticket }
 import ./typos { impossible_values }
 import ./writer
 
-// The bytes that are saved select the same tickets as the condition, blank fields included, and
-// have no more rows than the help desk allows.
+// On every ticket that meets the facts, blank fields included, the bytes that are saved agree with
+// the condition. They have no more rows than the help desk allows.
 claim before io.save(_, saved, _) {
   row_lines(saved).size <= 8 and any read_condition(_) returned condition {
-    every ticket: Ticket { stored_selects(saved, ticket) == selected(condition, ticket) }
+    any read_facts(_, _) returned facts {
+      every ticket: Ticket {
+        if selected(facts, ticket) { stored_selects(saved, ticket) == selected(condition, ticket) }
+      }
+    }
+  }
+}
+
+// Even if the facts are wrong, they select no ticket that the condition doesn't.
+claim before io.save(_, saved, _) {
+  any read_condition(_) returned condition {
+    every ticket: Ticket {
+      if stored_selects(saved, ticket) { selected(condition, ticket) }
+    }
   }
 }
 
@@ -35,12 +48,22 @@ claim before read_facts(_, _) { not read_facts called }
 // All that's ever saved is a whole Filter for the condition that was read.
 claim before io.save(_, saved, _) {
   any read_condition(_) returned condition {
-    any Filter.of(given) returned filter {
+    any Filter.given_facts(given, _) returned filter {
       given == condition and any writer.stored_form(rows) returned stored {
         rows == filter.rows and stored.bytes == saved
       }
     }
   }
+}
+
+// Unless the summary is of a filter that relies on the facts, the bytes were made without them.
+claim before summary(filter, _, _, _) {
+  filter.relies_on_facts()
+    or any Filter.of(_) returned plain {
+      any writer.stored_form(rows) returned stored {
+        rows == plain.rows and any io.save(_, saved, _) returned _ { stored.bytes == saved }
+      }
+    }
 }
 
 // The old reader has first agreed with that condition, on those very bytes and on every sample that
@@ -171,6 +194,7 @@ fn listed(ids: [Text]) -> Text { printf.replace_control_chars(ids.join(", ")) }
 
 // Returns what ends the summary's first line.
 fn warning(filter: Filter, facts: Condition) -> Str {
+  proved require not filter.relies_on_facts() or filter.relied_on == facts
   claim result.is_empty() == any ticket: Ticket {
     selected(filter.condition, ticket) and selected(facts, ticket)
   }
@@ -180,12 +204,15 @@ fn warning(filter: Filter, facts: Condition) -> Str {
 }
 
 fn summary(filter: Filter, facts: Condition, sample_count: Size, matched: [Text]) -> Text {
+  proved require not filter.relies_on_facts() or filter.relied_on == facts
+
   rows = filter.rows.size.with_noun("row", "rows")
+  reliance = if filter.relies_on_facts() { ", relying on the facts" } else { "" }
   ids = if matched.is_empty() { "" } else { ": {listed(matched)}" }
   typos = impossible_values(filter.condition, facts)
     .map(((field, value)) => { "\nwarning: {field.name} is never {syntax.written(value)}" })
 
-  "saved {rows}{warning(filter, facts)}\n"
+  "saved {rows}{reliance}{warning(filter, facts)}\n"
     + "the old reader agrees, and matches {matched.size} of {sample_count} sample tickets{ids}"
     + typos.join("")
 }
@@ -202,7 +229,7 @@ fn run(options: Options) -> Text {
   condition = read_condition(options.condition.path())
   tickets = read_samples(options.tickets.path())
   facts = read_facts(options.facts?.path(), tickets)
-  filter = Filter.of(condition) catch reason { fail refused(reason) }
+  filter = Filter.given_facts(condition, facts) catch reason { fail refused(reason) }
   stored = writer.stored_form(filter.rows)
   matched = samples.compare(stored, condition, tickets) catch e {
     reason = match e {
@@ -231,19 +258,20 @@ fn main() -> u8 {
   claim io.save.calls.size <= 1
 
   // Once the inputs have been read, only a filter's size or the old reader can stop the save.
-  claim if result == 1 { Filter.of failed _ }
+  claim if result == 1 { Filter.given_facts failed _ }
   claim after read_samples(_) returned _ { read_facts called }
   claim after read_facts(_, _) returned _ {
-    io.save called or Filter.of failed _ or samples.compare failed _
+    io.save called or Filter.given_facts failed _ or samples.compare failed _
   }
 
   // It says that a filter needs too many rows only if that's what flattening found.
   claim before report(problem, _) {
-    if problem is :too_many_rows { Filter.of failed :too_many_rows }
+    if problem is :too_many_rows { Filter.given_facts failed :too_many_rows }
   }
 
-  claim before Filter.of(given) {
-    any read_condition(_) returned condition { given == condition }
+  claim before Filter.given_facts(given, given_facts) {
+    (any read_condition(_) returned condition { given == condition })
+      and any read_facts(_, _) returned facts { given_facts == facts }
   }
 
   options = cli.read<Options>("flatten-filter") catch e { return cli.report(e) }

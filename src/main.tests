@@ -378,3 +378,85 @@ test "a refusal prints no warnings" with scenarios {
     expect_refused(1, "nothing was saved: the filter still needs more than 8 rows", facts_command)
   })
 }
+
+test "a view that's refused for tickets that can't exist is saved with facts" with scenarios {
+  with_facts(with_three_nots(`not status = "closed"`), desk_facts, () => {
+    expect_refused(1, "nothing was saved: the filter still needs more than 8 rows")
+    expect_printed([
+      "saved 2 rows, relying on the facts",
+      "the old reader agrees, and matches 3 of 7 sample tickets: T1, T2, T7",
+    ])
+
+    expect read_file("out")
+      == "FILTER/1 2\n"
+        + "status:ne:closed;queue:ne:spam;assignee:blank;customer:ne:Test\n"
+        + "status:ne:closed;queue:ne:spam;assignee:ne:bot;customer:ne:Test\n"
+  })
+}
+
+test "a filter that fits without the facts keeps its bytes and its summary" with scenarios {
+  condition = each(
+    `queue is blank or status = "open"`,
+    with_three_nots("true"),
+    with_three_nots("priority <= 1 or priority >= 4"),
+  )
+
+  with_facts(condition, desk_facts, () => {
+    without = run_command("condition --tickets tickets --out without")
+    expect without.exit_code == 0 and run_command(facts_command) == without
+    expect read_file("out") == read_file("without")
+  })
+}
+
+test "a fact that relates two fields can save a filter" with scenarios {
+  condition = with_three_nots(`status = "new" and not priority = 1`)
+  with_facts(condition, `status != "new" or assignee is blank`, () => expect_printed([
+    "saved 8 rows, relying on the facts",
+    "the old reader agrees, and matches 1 of 7 sample tickets: T2",
+  ]))
+}
+
+test "facts can make a stretch short enough to take in" with scenarios {
+  condition = with_three_nots("age_days < 3 or age_days >= 60 and age_days <= 70")
+  with_facts(condition, "age_days >= -29", () => {
+    expect_refused(1, "nothing was saved: the filter still needs more than 8 rows", facts_command)
+    write_file("facts", each("age_days >= 0", "age_days > -29"))
+    expect_printed([
+      "saved 8 rows, relying on the facts",
+      "the old reader agrees, and matches 4 of 7 sample tickets: T1, T2, T3, T7",
+    ])
+  })
+}
+
+test "a filter is refused if it would fit only by trusting the facts to leave tickets out"
+    with scenarios {
+  facts = "priority is blank or priority >= 1 and priority <= 5"
+  with_facts(with_three_nots("not priority < 1"), facts, () => {
+    expect_refused(1, "nothing was saved: the filter still needs more than 8 rows", facts_command)
+  })
+}
+
+test "a filter that relies on the facts gets its warnings too" with scenarios {
+  condition = with_three_nots(`status = "colsed" and not priority = 1`)
+  with_facts(condition, desk_facts, () => expect_printed([
+    "saved 0 rows, relying on the facts: no ticket can meet this condition",
+    "the old reader agrees, and matches 0 of 7 sample tickets",
+    `warning: status is never "colsed"`,
+  ]))
+}
+
+test "a filter that the search gave up on is tried again with the facts" with scenarios {
+  owners = List.filled_by(20, at => "customer = \"c{at}\" and assignee != \"a{at}\"")
+  with_facts(owners.join(" or "), `not assignee not in ("ann", "bob", "bot")`, () => {
+    expect_refused(1, gave_up)
+    expect run_command(facts_command).stdout.starts_with("saved 1 row, relying on the facts\n")
+  })
+}
+
+test "a filter that relies on the facts isn't saved if the old reader disagrees" with scenarios {
+  with_facts(with_three_nots(`not status = "closed"`), desk_facts, () => {
+    OldModule.matches.answer_next([false, true, false, false, false, false, true])
+    message = "nothing was saved: the old reader disagrees with the condition on T1"
+    expect_refused(3, message, facts_command)
+  })
+}
