@@ -192,6 +192,10 @@ pub fn Axis.wide_neighbor(self, value: Value?) -> Value? {
   if not @is_wide(at) and @is_wide(at + 1) { @spans[at + 1].example() } else { none }
 }
 
+pub fn Axis.wide_part(self, choice: Choice) -> Choice {
+  List.filled_by(choice.size, at => choice[at] and @is_wide(at))
+}
+
 // A wide span can't be written as a list of values, nor be left out by one.
 fn Axis.is_wide(self, at: Size) -> Bool {
   match @spans[at] {

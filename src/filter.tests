@@ -338,6 +338,12 @@ test "facts that only cut long stretches in two don't get them listed a piece at
   expect rows_given(ranges, halves).size == 1
 }
 
+test "thousands of rows aren't worked out where the facts leave a hole in each range" {
+  holes = List.filled_by(30, at => "{at * 64 + 1}").join(", ")
+  facts = joined(3, "and", at => "{["priority", "age_days", "replies"][at]} not in ({holes})")
+  expect rows_given(grid(32), facts).size == 1
+}
+
 // Puts `count` names in the place of each one in a term.
 fn multiplied(term: Term, count: Size) -> Term {
   if term.field.kind == :number { return term }

@@ -393,6 +393,30 @@ fn Space.moved_into_ranges(self, ticket: Ticket) -> Ticket {
   moved
 }
 
+// Swaps a ticket for one of the same alternative whose numbers can't be listed, where these rows
+// miss one. The facts may rule out the next number, or allow it only if other fields change too.
+fn Space.deeper_in_ranges(self, ticket: Ticket, rows: [Row]) -> Ticket {
+  claim if needs_a_row(self, ticket) { needs_a_row(self, result) }
+
+  if @facts == no_facts { return ticket }
+  var deepest = copy ticket, region = @alternative(ticket)
+  for at, axis in @axes {
+    var narrower = copy region
+    narrower[at] = axis.wide_part(region[at])
+    if ticket.value(axis.field) is not some(:number(_)) or not narrower[at].has(true) { continue }
+    deepest = @missed_within(@row(narrower), rows) else continue
+    region = narrower
+  }
+
+  deepest
+}
+
+fn Space.missed_within(self, row: Row, rows: [Row]) -> Ticket? {
+  claim if result is some(ticket) { needs_a_row(self, ticket) }
+
+  find_ticket(:all([any_row([row]), @condition, @facts, :negated(any_row(rows))]))
+}
+
 // Returns rows that miss no ticket, or none as soon as it's plain that too many are needed.
 fn Space.first_pass(self) -> List<Row>? {
   claim if result is some(rows) { covers(rows, self) and are_all_needed(rows, @facts) }
@@ -407,7 +431,7 @@ fn Space.first_pass(self) -> List<Row>? {
   while @missed_by(cover.rows) is some(missed) {
     invariant are_loners(self, loners)
 
-    ticket = @moved_into_ranges(missed)
+    ticket = @moved_into_ranges(@deeper_in_ranges(missed, cover.rows))
     spot = @around(ticket)
     if loners.all(loner => not @may_hold(@spanning(@around(loner), spot))) { loners.push(ticket) }
     if loners.size > max_rows { return none }

@@ -114,3 +114,18 @@ for field, other in itertools.permutations(["status", "assignee", "customer"], 2
 breaking = ", ".join(str(at) for at, ticket in enumerate(tickets) if ticket["queue"] is not None)
 refused = run("true", facts="queue is blank")
 assert refused.returncode == 2 and refused.stderr.endswith(f"break the facts: {breaking}\n")
+
+# Facts that list thousands of names add none of them to the rows.
+known = ", ".join(f'"n{at}"' for at in range(5000))
+view = " and ".join(f'not {field} = "n0"' for field in ["status", "queue", "assignee", "customer"])
+printed = run(view, "header.csv", f"customer in ({known}) and queue in ({known})").stdout
+assert printed.startswith("saved 4 rows, relying on the facts\n"), printed
+assert {name for row in saved_filters.loads(saved.read_bytes()) for *_, names in row for name in names} == {"n0"}
+
+# Facts that cut into every range of a grid don't have its 125,000 rows worked out.
+halves = " and ".join(
+    "(" + " or ".join(f"{field} >= {at * 72} and {field} < {at * 72 + 16}" for at in range(50)) + ")"
+    for field in numbers
+)
+refused = run(grid(32, ">=", "<="), "header.csv", f'status != "new" or {halves}')
+assert refused.returncode == 1 and "needs more than 8 rows" in refused.stderr
