@@ -66,6 +66,12 @@ claim before summary(filter, _, _, _) {
     }
 }
 
+// Its warnings are about the condition and the facts that were read.
+claim before summary(filter, given, _, _) {
+  (any read_condition(_) returned condition { filter.condition == condition })
+    and any read_facts(_, _) returned facts { given == facts }
+}
+
 // The old reader has first agreed with that condition, on those very bytes and on every sample that
 // was read. Each of the three files is the one that the command line names.
 claim before io.save(out, saved, _) {
@@ -178,6 +184,7 @@ fn read_facts(given: Path?, tickets: [Sample]) -> Condition {
     not is_impossible(result) and every sample in tickets { selected(result, sample.ticket) }
   }
 
+  prove selected(no_facts, Ticket.blank())
   file = given else return no_facts
   facts = parse_condition(file, io.read_text(file))
   if find_ticket(facts) is none { fail bad_input("{file}: no ticket can meet these facts") }
@@ -209,8 +216,9 @@ fn summary(filter: Filter, facts: Condition, sample_count: Size, matched: [Text]
   rows = filter.rows.size.with_noun("row", "rows")
   reliance = if filter.relies_on_facts() { ", relying on the facts" } else { "" }
   ids = if matched.is_empty() { "" } else { ": {listed(matched)}" }
-  typos = impossible_values(filter.condition, facts)
-    .map(((field, value)) => { "\nwarning: {field.name} is never {syntax.written(value)}" })
+  typos = impossible_values(filter.condition, facts).map(typo => {
+    "\nwarning: {typo.field.name} is never {syntax.written(typo.value)}"
+  })
 
   "saved {rows}{reliance}{warning(filter, facts)}\n"
     + "the old reader agrees, and matches {matched.size} of {sample_count} sample tickets{ids}"

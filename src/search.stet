@@ -27,31 +27,50 @@ pub fn is_within(inner: Condition, outer: Condition) -> Bool {
   find_ticket(:all([inner, :negated(outer)])) is none
 }
 
-// Says whether any ticket that the condition selects has this value.
-pub fn can_have(condition: Condition, field: Field, value: Value) -> Bool {
-  claim result
-    == any ticket: Ticket { selected(condition, ticket) and ticket.value(field) == value }
-
-  field.can_hold(value) and find_ticket(assuming(condition, field, value)) is not none
+pub spec fn is_ever(condition: Condition, field: Field, value: Value) -> Bool {
+  any ticket: Ticket { selected(condition, ticket) and ticket.value(field) == value }
 }
 
-// Says whether any ticket meets the row. `find_ticket` would go through a list once for each of its
-// values, but a row's fields don't depend on each other, so each list is read just once here.
-pub fn can_be_met(row: Row) -> Bool {
-  claim result == any ticket: Ticket { meets(row, ticket) }
+// Returns a ticket that has this value and that the condition selects, if there can be one.
+pub fn ticket_with(condition: Condition, field: Field, value: Value) -> Ticket? {
+  claim (result is not none) == is_ever(condition, field, value)
 
-  spec var example = Ticket.blank()
+  if not field.can_hold(value) { return none }
+  ticket = find_ticket(assuming(condition, field, value)) else {
+    prove every other: Ticket {
+      not (selected(condition, other) and other.value(field) == value)
+    } by {
+      changing_a_field(condition, other, other, field)
+    }
+
+    return none
+  }
+
+  found = ticket.changed(field, value)
+  proof changing_a_field(condition, ticket, found, field)
+  found
+}
+
+// Returns a ticket that meets the row. `find_ticket` would go through a list once for each of its
+// values, but a row's fields don't depend on each other, so each list is read just once here.
+fn ticket_for(row: Row) -> Ticket? {
+  claim if result is some(ticket) {
+    meets(row, ticket)
+  } else {
+    every ticket: Ticket { not meets(row, ticket) }
+  }
+
+  var example = Ticket.blank()
   for at, field in Field.all {
     invariant every term in row {
       if Field.all[..at].has(term.field) { term.selects(example) }
     }
 
-    [value, ..] = passing_values(row, no_facts, field) else return false
-    spec example = example.changed(field, value)
+    [value, ..] = passing_values(row, no_facts, field) else return none
+    example = example.changed(field, value)
   }
 
-  prove meets(row, example)
-  true
+  example
 }
 
 pub spec fn is_met_with(row: [Term], facts: Condition) -> Bool {
@@ -63,35 +82,64 @@ pub spec fn is_met_with(row: [Term], facts: Condition) -> Bool {
 pub fn can_meet_both(row: Row, facts: Condition) -> Bool {
   claim result == is_met_with(row, facts)
 
+  example = ticket_for(row) else return false
   var dead_ends = Set<Condition>()
-  can_be_met(row) and search_within(row, facts, edit dead_ends)
+  search_within(row, example, facts, edit dead_ends) is not none
 }
 
 // Searches the facts as `search` would, but tries only values that the row allows.
-fn search_within(row: Row, facts: Condition, edit dead_ends: Set<Condition>) -> Bool {
-  proved require any ticket: Ticket { meets(row, ticket) }
+fn search_within(
+  row: Row,
+  example: Ticket,
+  facts: Condition,
+  edit dead_ends: Set<Condition>,
+) -> Ticket? {
+  proved require meets(row, example)
   proved require every known in dead_ends { not is_met_with(row, known) }
   claim every known in dead_ends { not is_met_with(row, known) }
-  claim result == is_met_with(row, facts)
-
-  field = first_field(facts) else return facts.selects(Ticket.blank())
-  if dead_ends.has(facts) { return false }
-  for value in passing_values(row, facts, field) {
-    if search_within(row, assuming(facts, field, value), edit dead_ends) { return true }
+  claim if result is some(ticket) {
+    meets(row, ticket) and selected(facts, ticket)
+  } else {
+    not is_met_with(row, facts)
   }
 
+  field = first_field(facts) else return if facts.selects(example) { copy example } else { none }
+  if dead_ends.has(facts) { return none }
+  values = passing_values(row, facts, field)
+  for at, value in values {
+    invariant every known in dead_ends { not is_met_with(row, known) }
+    invariant every tried in values[..at] {
+      every ticket: Ticket {
+        not (meets(row, ticket) and selected_with(facts, ticket, field, tried))
+      }
+    }
+
+    if search_within(row, example, assuming(facts, field, value), edit dead_ends) is some(ticket) {
+      found = ticket.changed(field, value)
+      proof changing_a_field(facts, ticket, found, field)
+      return found
+    }
+  }
+
+  prove not is_met_with(row, facts)
   dead_ends.add(facts)
-  false
+  none
 }
 
 // Returns the field's stand-ins, for the row and the facts, that pass the row's checks of it.
 fn passing_values(row: Row, facts: Condition, field: Field) -> List<Value?> {
   claim every value in result { fits(field, value) and passes(row, field, value) }
-  claim if result.is_empty() {
-    every ticket: Ticket { not meets(row, ticket) }
+  claim every ticket: Ticket {
+    if meets(row, ticket) {
+      any value in result {
+        selected_with(facts, ticket, field, value) == selected(facts, ticket)
+      }
+    }
   }
 
-  condition = Condition.all(row.map(term => Condition.term(term)) + [facts])
+  whole_row = Condition.all(row.map(term => Condition.term(term)))
+  spec terms = whole_row
+  condition = Condition.all([whole_row, facts])
   candidates = stand_ins(condition, field)
   var values = Set.of(candidates)
   for at, term in row {
@@ -103,12 +151,18 @@ fn passing_values(row: Row, facts: Condition, field: Field) -> List<Value?> {
   }
 
   prove every ticket: Ticket {
-    if meets(row, ticket) { not values.is_empty() }
+    if meets(row, ticket) {
+      any value in values {
+        selected_with(facts, ticket, field, value) == selected(facts, ticket)
+      }
+    }
   } by {
     if candidates.first_where(
       value => are_alike(named(condition, field), ticket.value(field), value)
     ) is some(value) {
-      alike_values(condition, ticket, field, value)
+      alike_in_both(terms, facts, field, ticket.value(field), value)
+      alike_values(terms, ticket, field, value)
+      alike_values(facts, ticket, field, value)
       prove if meets(row, ticket) { passes(row, field, value) and values.has(value) }
     }
   }

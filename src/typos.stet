@@ -1,51 +1,53 @@
 // Finds the values in a condition that the facts rule out, such as a misspelled status.
-import ./conditions { Condition, Term, selected }
-import ./search { can_have }
-import ./tickets { Field, Ticket, Value }
+import ./conditions { Condition, Term }
+import ./search { is_ever, ticket_with }
+import ./tickets { Field, Value }
+
+pub data Mention { field: Field, value: Value }
 
 // Returns each such field and value once, in order of first appearance.
-pub fn impossible_values(condition: Condition, facts: Condition) -> List<(Field, Value)> {
-  claim every field: Field {
-    every value: Value {
-      result.has((field, value))
-        == (is_given(condition, field, value) and every ticket: Ticket {
-          not (selected(facts, ticket) and ticket.value(field) == value)
-        })
-    }
+pub fn impossible_values(condition: Condition, facts: Condition) -> List<Mention> {
+  claim every mention: Mention {
+    result.has(mention)
+      == (mentions(condition, mention) and not is_ever(facts, mention.field, mention.value))
   }
 
-  Set.of(given_values(condition))
-    .keys()
-    .filter(((field, value)) => not can_have(facts, field, value))
+  var found = Set.of(all_mentions(condition))
+  found.retain(mention => ticket_with(facts, mention.field, mention.value) is none)
+  found.keys()
 }
 
 // The condition gives this value to `=`, `!=`, `in` or `not in`.
-spec fn is_given(condition: Condition, field: Field, value: Value) -> Bool {
+spec fn mentions(condition: Condition, mention: Mention) -> Bool {
   match condition {
-    :term(term) => term.field == field and match term.check {
-      :equal(given) | :not_equal(given) => given == value
-      :one_of(given) | :none_of(given) => given.has(value)
+    :term(term) => term.field == mention.field and match term.check {
+      :equal(value) | :not_equal(value) => value == mention.value
+      :one_of(values) | :none_of(values) => values.has(mention.value)
       else => false
     }
-    :all(parts) | :any(parts) => any inner in parts { is_given(inner, field, value) }
-    :negated(inner) => is_given(inner, field, value)
+    :all(parts) | :any(parts) => any inner in parts { mentions(inner, mention) }
+    :negated(inner) => mentions(inner, mention)
   }
 }
 
-fn given_values(condition: Condition) -> List<(Field, Value)> {
-  claim every field: Field {
-    every value: Value {
-      result.has((field, value)) == is_given(condition, field, value)
-    }
-  }
+fn all_mentions(condition: Condition) -> List<Mention> {
+  claim every mention: Mention { result.has(mention) == mentions(condition, mention) }
 
   match condition {
-    :term(term) => match term.check {
-      :equal(value) | :not_equal(value) => [(term.field, value)]
-      :one_of(values) | :none_of(values) => values.map(value => (term.field, value))
-      :blank | :not_blank | :less(_) | :at_most(_) | :greater(_) | :at_least(_) => []
+    :term(term) => compared_values(term).map(value => Mention { field: term.field, value })
+    :negated(inner) => all_mentions(inner)
+    :all(parts) | :any(parts) => {
+      var found = List<Mention>()
+      for part in parts { found.append(all_mentions(part)) }
+      found
     }
-    :all(parts) | :any(parts) => parts.flat_map(part => given_values(part))
-    :negated(inner) => given_values(inner)
+  }
+}
+
+fn compared_values(term: Term) -> List<Value> {
+  match term.check {
+    :equal(value) | :not_equal(value) => [value]
+    :one_of(values) | :none_of(values) => values
+    :blank | :not_blank | :less(_) | :at_most(_) | :greater(_) | :at_least(_) => []
   }
 }

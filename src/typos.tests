@@ -8,7 +8,7 @@ test "each value is given once for its field, in order, and a bound isn't one" {
     priority < 8 or not (status != "old" or replies in (9, 5, 7, 9))
       or priority not in (9, 8) or replies = 7 or queue = "old"
     """)
-  expect impossible_values(condition, facts) == [
+  expect impossible_values(condition, facts).map(typo => (typo.field, typo.value)) == [
     (:status, :text("old")),
     (:replies, :number(9)),
     (:replies, :number(7)),
@@ -22,7 +22,8 @@ test "a value is impossible just when no ticket that meets the facts has it" (se
   (condition, facts) = (random_condition(edit rng, 2), random_condition(edit rng, 2))
   impossible = impossible_values(condition, facts)
   tickets = all_tickets().filter(ticket => facts.selects(ticket))
-  for (field, value) in given_values(condition) {
-    expect impossible.has((field, value)) != tickets.any(ticket => ticket.value(field) == value)
+  for mention in all_mentions(condition) {
+    expect impossible.has(mention)
+      != tickets.any(ticket => ticket.value(mention.field) == mention.value)
   }
 }

@@ -82,6 +82,11 @@ proof fn changing_a_field(condition: Condition, ticket: Ticket, changed: Ticket,
   }
 }
 
+proof fn alike_in_both(left: Condition, right: Condition, field: Field, a: Value?, b: Value?) {
+  require are_alike(named(:all([left, right]), field), a, b)
+  claim are_alike(named(left, field), a, b) and are_alike(named(right, field), a, b)
+}
+
 spec fn has_alike(compared: [Value], values: [Value?], value: Value?) -> Bool {
   any other in values { are_alike(compared, value, other) }
 }
