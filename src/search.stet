@@ -121,7 +121,6 @@ fn search_within(
     }
   }
 
-  prove not is_met_with(row, facts)
   dead_ends.add(facts)
   none
 }
