@@ -184,6 +184,13 @@ fn read_facts(given: Path?, tickets: [Sample]) -> Condition {
     not is_impossible(result) and every sample in tickets { selected(result, sample.ticket) }
   }
 
+  // Facts that could be read are refused for no other reason.
+  claim if fails {
+    io.read_text failed _ or parse_condition failed _ or any parse_condition(_, _) returned parsed {
+      is_impossible(parsed) or any sample in tickets { not selected(parsed, sample.ticket) }
+    }
+  }
+
   prove selected(no_facts, Ticket.blank())
   file = given else return no_facts
   facts = parse_condition(file, io.read_text(file))
