@@ -29,7 +29,7 @@ Building needs Python 3.11 or later and a C compiler. Keep the folder that's bui
 |-|-|
 | 0 | The filter was saved. |
 | 1 | It needs more than 8 rows, or the search gave up. Nothing was saved. |
-| 2 | An option or an input is wrong, or a file couldn't be read or written. |
+| 2 | An option or an input is wrong, a sample breaks the facts, or a file couldn't be read or written. |
 | 3 | The old reader failed, or disagreed on a sample ticket. Nothing was saved. |
 
 ## Conditions
@@ -60,9 +60,49 @@ samples.
 
 **Sample tickets** are CSV, with a column for `id` and one for each field. An empty cell is a blank.
 
+## Facts
+`--facts FILE` gives a condition that every ticket at your desk meets. It's in the same language, and
+may relate fields. This view needs 16 rows for its blanks, and is refused without the facts:
+
+    $ cat example/live.txt
+    # Live tickets from real customers, that are with a person or with nobody.
+    not status = "closed" and not queue = "spam" and not assignee = "bot" and not customer = "Test"
+    $ cat example/facts.txt
+    # Only the assignee is ever blank, and a new ticket has none.
+    status in ("new", "open", "closed") and queue is not blank
+      and customer is not blank and (status != "new" or assignee is blank)
+    $ tmp/flatten-filter example/live.txt --tickets example/desk.csv --facts example/facts.txt --out tmp/live.filter
+    saved 2 rows, relying on the facts
+    the old reader agrees, and matches 2 of 4 sample tickets: T1, T2
+    $ cat tmp/live.filter
+    FILTER/1 2
+    status:ne:closed;queue:ne:spam;assignee:blank;customer:ne:Test
+    status:ne:closed;queue:ne:spam;assignee:ne:bot;customer:ne:Test
+
+**They're always checked.** Nothing is saved if no ticket can meet them, or if a sample breaks them.
+
+**They're relied on only if the filter would otherwise be refused,** and the first line then says so.
+Any other filter has the bytes that it would have without them.
+
+**Save your filters again when the facts change.** One that relies on them may miss a ticket that
+breaks them, such as one with no queue here. It never selects a ticket that your condition doesn't.
+Its rows name only your condition's texts, so this one takes in a status that you add next year.
+
+**They can make a stretch short** enough to take in by a list: given `age_days >= 0`, `age_days < 3`
+is three numbers. They never shorten one that a row has to leave out.
+
+**They catch typos.** A value that you give to `=`, `!=`, `in` or `not in`, and that no ticket meeting
+the facts has, gets a line after the summary, such as `warning: status is never "colsed"`. The filter
+is still saved. And `no ticket can meet this condition` means that none meets both it and the facts.
+
 ## When a filter is refused
+After either refusal, try giving [facts](#facts). Saying which fields are never blank often saves most
+of the rows.
+
 **"The filter still needs more than 8 rows"** means that it has been shown not to fit in any 8, even
-with short ranges spelled out. Ask for less, or split it into two filters.
+with short ranges spelled out and any facts relied on. A stretch of more than 31 numbers isn't listed
+a piece at a time in different rows, so nine ranges of 40 that are far apart need nine rows. Ask for
+less, or split it into two filters.
 
 **"The search gave up without fitting the filter into 8 rows"** means that it may fit or may not. The
 search is limited, since it could otherwise run for hours:
@@ -71,17 +111,19 @@ search is limited, since it could otherwise run for hours:
 - If it has got the filter down to 16 rows or fewer, it also shares the tickets out among 8 afresh.
 - Each of those two stops after 50,000 tries at finding a row for a ticket.
 - If no rows fit, it's all done again with short ranges spelled out.
+- If there are facts, both rounds are then done again with them, and that decides the message.
 
 If it gives up, do some of the merging yourself. Write each group as one row with lists, such as
 `queue in ("A", "D") and assignee in ("f", "k", "t")`, and not as a row for each pair. A flat filter
 of at most 8 rows needs no search, and always fits. If you can't get there, split it in two.
 
 ## What's proved, checked and tested
-The rules are numbered as in NOTES.md. The proofs start from the condition and the samples as they
-were parsed from the files that you named. They don't show that a run ends, or that it never panics.
+The rules are numbered as in NOTES.md. The proofs start from the condition, the facts and the samples
+as they were parsed from the files that you named. Without `--facts`, every ticket counts as meeting
+the facts. The proofs don't show that a run ends, or that it never panics.
 
 **Proved**
-1. The saved bytes select the same tickets as the condition, for every possible ticket, blank fields
+1. The saved bytes agree with the condition on every possible ticket that meets the facts, blank fields
    included. What bytes mean is taken from src/format.stet, an account of the old reader. For a flat
    filter that fits this is proved outright, and for any other it rests on the first check below.
 2. What's saved is the whole filter, and has at most 8 rows.
@@ -90,21 +132,35 @@ were parsed from the files that you named. They don't show that a run ends, or t
 4. Nothing is saved until the old reader has been given those very bytes and every sample, with each
    field as it was read, and its answer for each is the condition's.
 5. The only change to any file is one save to `--out`, which a refusal or a mistake never begins.
-   Once both inputs are read, only the filter's size or the old reader can stop it. Apart from
-   `--help`, the exit code is 0 just when that save succeeded.
+   Once the inputs are read and the facts checked, only the filter's size or the old reader can stop
+   it. Apart from `--help`, the exit code is 0 just when that save succeeded.
 6. A flattened filter has no impossible or redundant row. A filter is refused for its size only if
    one set of rows for it had more than 8 once those had gone, or if it selects nine tickets of
-   which the merging code can put no two in one row. Both are judged with short ranges spelled out,
-   and with some names left out of its lists, as long lists are shortened first.
-7. The warning is chosen just when no possible ticket meets the condition. Printing it is only tested.
+   which the merging code can put no two in one row. Both are judged on the tickets that meet the
+   facts, with short ranges spelled out, and with some names left out, as long lists are shortened first.
+7. The warning is chosen just when no possible ticket meets both the condition and the facts. Printing
+   it is only tested.
 8. A refusal is put down to too many rows only if there are those nine tickets, or if the search that
    shares tickets out came to its end within its limit. That no 8 rows could then do is only tested.
+
+Rule 9 is only tested.
+
+10. The saved bytes select no ticket that the condition doesn't, whether or not it meets the facts.
+    This rests on the same check as 1.
+11. A filter is marked as relying on the facts only if it was refused without them. Any other has the
+    bytes that were made without them. Printing that mark is only tested.
+12. Facts that can be read are refused just when no ticket can meet them or a sample breaks them, and
+    nothing is saved until they've passed. The messages and their order are only tested.
+13. Each row of a filter that relies on the facts is the only one for some ticket that meets them.
+    That the rows name no new text is only tested.
+14. The values that are picked for a warning are just those that no ticket meeting the facts has.
+    Printing each once, in order, is only tested.
 
 It's also proved that the search that spells ranges out begins only after the first has failed.
 
 **Checked on every run.** If one of these failed, the command would stop without saving.
-- Flattened rows select the same tickets as the condition. The search that checks this is proved to
-  miss no ticket.
+- Flattened rows select only the condition's tickets, and all of those that meet any facts that were
+  relied on. The search that checks this is proved to miss no ticket.
 - Each term suits its field, so that no text is stored where it would be read as a number.
 
 **Only tested**
@@ -114,21 +170,22 @@ It's also proved that the search that spells ranges out begins only after the fi
 - That a flat filter is spelled in the old writer's very bytes. Generated filters go through both
   writers, and so does each operator of each field, with lists of 1 to 300 values.
 - That ranges are merged, and that rows that fit are found. Refusals of generated conditions on three
-  fields are compared with a slow, exact count of the rows that they need. Eight overlapping rows
-  have to fit however they're split up in one field. Split up in two, they may make the search give
-  up, but mustn't be said to need more rows.
+  fields, with and without facts, are compared with a slow, exact count of the rows that they need.
+  Eight overlapping rows have to fit however they're split up in one field. Split up in two, they may
+  make the search give up, but mustn't be said to need more rows.
 - Rule 9, and that only short stretches are spelled out. Generated ranges on both sides of 31 numbers
   are written with either kind of bound. Overlapping ones are compared with the exact count, with 5
-  in the place of 31.
+  in the place of 31, and so are ranges that facts cut into.
 - That a kill, a power cut or a failing disk leaves the earlier file or the whole new one.
 
 A condition of a few dozen terms usually takes under a second, even if it lists a thousand names.
 One with a few hundred alternatives that are all different can take several seconds, and one with
 thousands can take minutes. A filter that compares numbers is searched twice before it's refused,
-which can take three times as long.
+which can take three times as long. Facts add as many searches again, which are slower if the facts
+are long. Facts that list 20,000 names add about a second, and that grows with the square of the list.
 
 ## The code
 syntax.stet parses a condition, whose meaning is in conditions.stet. flatten.stet proposes rows,
 with alike.stet, axis.stet and regions.stet, and filter.stet checks them with search.stet.
 writer.stet makes the bytes, whose meaning is in format.stet, and samples.stet tries them on the old
-reader, through old_module.stet. All are in src/.
+reader, through old_module.stet. typos.stet finds the values that the facts rule out. All are in src/.
