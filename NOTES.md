@@ -1,10 +1,9 @@
 # Notes
 
 ## Open questions
-- **When do facts make a long stretch short?** I took it to be wherever they leave a run of at most 31
-  consecutive numbers of it, even for only some tickets. So `replies != 20` leaves two short runs of
-  0 to 39. Given `status != "new" or replies < 20`, 0 to 19 may be listed, but 20 to 39 may not, since
-  any ticket that can have those can have all 40. A stricter reading would refuse more filters.
+- **May a save that fails still replace the backup?** I took it that it may. Rule 5 means that the
+  earlier filter is copied to FILE before the new one is saved. So after a crash or a failed write
+  between the two, both files hold the earlier filter, and what FILE held before is gone.
 
 ## Rules that must always hold
 1. On every ticket that meets my facts, including those with blank fields, a stored filter and my
@@ -27,6 +26,9 @@
     is needed for some ticket that meets them.
 14. I'm warned of just those values in my condition's `=`, `!=`, `in` and `not in` that no ticket
     meeting my facts has in that field.
+15. When I'm told that the earlier filter was moved, FILE holds exactly the bytes that were at `--out`.
+16. My new filter has the same bytes with or without `--backup`.
+17. FILE is neither made nor changed if there was no earlier filter, or if it has the new one's bytes.
 
 ## Other rules
 - The old module is legacy/saved_filters.py. It fixes the format, the fields and the limit of 8 rows.
@@ -47,6 +49,10 @@
 - A list may hold more than 31 consecutive numbers if the condition names them all. A bound names the
   numbers on both of its sides, and a number that's alone between two named ones counts as named.
   Being named by the facts doesn't count.
+- Facts make a long stretch short wherever they leave a run of at most 31 consecutive numbers of it,
+  even for only some tickets. So `replies != 20` leaves two short runs of 0 to 39. Given
+  `status != "new" or replies < 20`, 0 to 19 may be listed, but 20 to 39 may not, since any ticket that
+  can have those can have all 40.
 - With facts too, ranges are spelled out only if the filter doesn't fit without.
 - A flattened filter's rows may be wider than the ones that were written, may overlap, and are in no
   promised order.
@@ -56,3 +62,5 @@
 - A warning gives a number in its plain form, so `007` is 7.
 - If the summary can't be printed after a save, that's reported, and the exit code is still 0.
 - `--out` is replaced if it exists, but may not be one of the inputs.
+- `--backup` may not be `--out` or one of the inputs, even if that file isn't there yet. That's checked
+  right after the like check on `--out`.
