@@ -1,4 +1,4 @@
-// flatten-filter CONDITION --tickets CSV [--facts FILE] --out FILE
+// flatten-filter CONDITION --tickets CSV [--facts FILE] --out FILE [--backup FILE]
 //
 // Fits a condition into the help desk's old format, tries it on sample tickets through the old
 // reader, and then saves it.
@@ -14,6 +14,7 @@ import ./flatten { Refusal }
 import ./format { row_lines, stored_selects }
 import ./rows { max_rows }
 import ./samples { BadSamples, Disagreement, Sample, old_reader_agreed }
+import ./saving { Earlier }
 import ./search { can_meet_both, find_ticket, is_impossible }
 import ./syntax
 import ./tickets { Ticket }
@@ -22,7 +23,7 @@ import ./writer
 
 // On every ticket that meets the facts, blank fields included, the bytes that are saved agree with
 // the condition. They have no more rows than the help desk allows.
-claim before io.save(_, saved, _) {
+claim before saving.save(_, saved, _) {
   row_lines(saved).size <= 8 and any read_condition(_) returned condition {
     any read_facts(_, _) returned facts {
       every ticket: Ticket {
@@ -33,7 +34,7 @@ claim before io.save(_, saved, _) {
 }
 
 // Even if the facts are wrong, they select no ticket that the condition doesn't.
-claim before io.save(_, saved, _) {
+claim before saving.save(_, saved, _) {
   any read_condition(_) returned condition {
     every ticket: Ticket {
       if stored_selects(saved, ticket) { selected(condition, ticket) }
@@ -46,7 +47,7 @@ claim before read_condition(_) { not read_condition called }
 claim before read_facts(_, _) { not read_facts called }
 
 // All that's ever saved is a whole Filter for the condition that was read.
-claim before io.save(_, saved, _) {
+claim before saving.save(_, saved, _) {
   any read_condition(_) returned condition {
     any Filter.given_facts(given, _) returned filter {
       given == condition and any writer.stored_form(rows) returned stored {
@@ -57,24 +58,24 @@ claim before io.save(_, saved, _) {
 }
 
 // Unless the summary is of a filter that relies on the facts, the bytes were made without them.
-claim before summary(filter, _, _, _) {
+claim before summary(filter, _, _, _, _) {
   filter.relies_on_facts()
     or any Filter.of(_) returned plain {
       any writer.stored_form(rows) returned stored {
-        rows == plain.rows and any io.save(_, saved, _) returned _ { stored.bytes == saved }
+        rows == plain.rows and any saving.save(_, saved, _) returned _ { stored.bytes == saved }
       }
     }
 }
 
 // Its warnings are about the condition and the facts that were read.
-claim before summary(filter, given, _, _) {
+claim before summary(filter, given, _, _, _) {
   (any read_condition(_) returned condition { filter.condition == condition })
     and any read_facts(_, _) returned facts { given == facts }
 }
 
 // The old reader has first agreed with that condition, on those very bytes and on every sample that
 // was read. Each of the three files is the one that the command line names.
-claim before io.save(out, saved, _) {
+claim before saving.save(out, saved, _) {
   any cli.read<Options>(_, _, _, _, _) returned options {
     identical(out, options.out.path()) and any read_condition(condition_file) returned condition {
       identical(condition_file, options.condition.path())
@@ -87,7 +88,7 @@ claim before io.save(out, saved, _) {
 }
 
 // The facts that the command line names have been checked too, against every sample that was read.
-claim before io.save(_, _, _) {
+claim before saving.save(_, _, _) {
   any cli.read<Options>(_, _, _, _, _) returned options {
     any read_samples(_) returned tickets {
       any read_facts(file, checked) returned _ {
@@ -97,9 +98,8 @@ claim before io.save(_, _, _) {
   }
 }
 
-// The only change to any file is a save that survives a power cut.
-claim before io.save(_, _, is_durable) { is_durable }
-claim never uses files except [io.read_text, io.is_same_file, io.save]
+// Nothing else changes any file.
+claim never uses files except [io.read_text, io.is_same_file, saving.save]
 
 // Output that's buffered and then lost would make the runtime replace main's exit code. The cli
 // module prints only the help, in a run that saves nothing.
@@ -111,10 +111,15 @@ data Options {
   tickets: cli.File,  // sample tickets, on which the old reader has to agree with the condition
   facts: cli.File?,   // a condition that every ticket meets
   out: cli.File,      // where to save the filter
+  backup: cli.File?,  // where to move the filter that it replaces
 }
 
 Options is cli.Cli {
-  condition as "CONDITION", tickets as "--tickets CSV", facts as "--facts FILE", out as "--out FILE"
+  condition as "CONDITION",
+  tickets as "--tickets CSV",
+  facts as "--facts FILE",
+  out as "--out FILE",
+  backup as "--backup FILE"
 }
 
 table Problem        | exit_code: u8 {
@@ -217,7 +222,22 @@ fn warning(filter: Filter, facts: Condition) -> Str {
   if is_possible { "" } else { ": no ticket can meet this condition" }
 }
 
-fn summary(filter: Filter, facts: Condition, sample_count: Size, matched: [Text]) -> Text {
+fn backup_line(earlier: Earlier) -> Text {
+  match earlier {
+    :ignored => ""
+    :missing => "\nthere was no earlier filter"
+    :unchanged => "\nthe filter is unchanged"
+    :moved(to) => "\nmoved the earlier filter to {to}"
+  }
+}
+
+fn summary(
+  filter: Filter,
+  facts: Condition,
+  sample_count: Size,
+  matched: [Text],
+  earlier: Earlier,
+) -> Text {
   proved require not filter.relies_on_facts() or filter.relied_on == facts
 
   rows = filter.rows.size.with_noun("row", "rows")
@@ -229,6 +249,7 @@ fn summary(filter: Filter, facts: Condition, sample_count: Size, matched: [Text]
 
   "saved {rows}{reliance}{warning(filter, facts)}\n"
     + "the old reader agrees, and matches {matched.size} of {sample_count} sample tickets{ids}"
+    + backup_line(earlier)
     + typos.join("")
 }
 
@@ -258,8 +279,8 @@ fn run(options: Options) -> Text {
     }
   }
 
-  io.save(out, stored)
-  summary(filter, facts, tickets.size, matched)
+  earlier = saving.save(out, stored, options.backup)
+  summary(filter, facts, tickets.size, matched, earlier)
 }
 
 fn report(problem: Problem, message: Str) -> u8 {
@@ -268,15 +289,15 @@ fn report(problem: Problem, message: Str) -> u8 {
 
 fn main() -> u8 {
   // It reports success just when it has saved. After a refusal or a mistake it hasn't even tried.
-  claim (result == 0) == (io.save returned _)
-  claim if io.save called { result == 0 or (result == 2 and io.save failed _) }
-  claim io.save.calls.size <= 1
+  claim (result == 0) == (saving.save returned _)
+  claim if saving.save called { result == 0 or (result == 2 and saving.save failed _) }
+  claim saving.save.calls.size <= 1
 
   // Once the inputs have been read, only a filter's size or the old reader can stop the save.
   claim if result == 1 { Filter.given_facts failed _ }
   claim after read_samples(_) returned _ { read_facts called }
   claim after read_facts(_, _) returned _ {
-    io.save called or Filter.given_facts failed _ or samples.compare failed _
+    saving.save called or Filter.given_facts failed _ or samples.compare failed _
   }
 
   // It says that a filter needs too many rows only if that's what flattening found.

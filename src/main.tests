@@ -1,7 +1,8 @@
 // These tests run the real main, and the real old module, on a simulated machine.
 import random
 import server/scenarios {
-  CommandResult, check_all_or_nothing, check_concurrent, read_file, run_command, write_file,
+  CommandResult, check_all_or_nothing, check_concurrent, read_file, read_file_bytes, remove_file,
+  run_command, write_file,
 }
 import ./old_module { OldModule }
 
@@ -458,5 +459,128 @@ test "a filter that relies on the facts isn't saved if the old reader disagrees"
     OldModule.matches.answer_next([false, true, false, false, false, false, true])
     message = "nothing was saved: the old reader disagrees with the condition on T1"
     expect_refused(3, message, facts_command)
+  })
+}
+
+const backup_command = "{command} --backup old"
+const older_filter = "FILTER/1 0\n"
+const open_filter = "FILTER/1 1\nstatus:eq:open\n"
+const open_summary = "saved 1 row\nthe old reader agrees, and matches 1 of 3 sample tickets: T1\n"
+const three_tickets = """
+  id,status,queue,assignee,customer,priority,age_days,replies
+  T1,open,billing,ann,Acme,3,2,1
+  T2,new,billing,,Bolt,,0,0
+  T3,closed,spam,bot,Test,1,40,2
+  """
+
+// The condition is saved as `open_filter`, and the file old holds an earlier backup.
+fn with_backup(scene: fn()) {
+  with_tool(`status = "open"`, () => {
+    write_file("tickets", three_tickets)
+    write_file("old", older_filter)
+    scene()
+  })
+}
+
+fn expect_told(line: Str, arguments: Str = backup_command) {
+  expect run_command(arguments) == CommandResult { stdout: "{open_summary}{line}\n" }
+  expect read_file("out") == open_filter
+}
+
+test "a backup is made only when a save changes the filter" with scenarios {
+  with_backup(() => {
+    remove_file("out")
+    remove_file("old")
+    expect_told("there was no earlier filter")
+    expect read_file("old") is none
+
+    write_file("condition", `status = "open" or status = "new"`)
+    printed = "saved 2 rows\nthe old reader agrees, and matches 2 of 3 sample tickets: T1, T2\n"
+    for line in ["moved the earlier filter to old", "the filter is unchanged"] {
+      expect run_command(backup_command) == CommandResult { stdout: "{printed}{line}\n" }
+      expect read_file("out") == "FILTER/1 2\nstatus:eq:open\nstatus:eq:new\n"
+      expect read_file("old") == open_filter
+    }
+
+    write_file("condition", `status = "open"`)
+    expect run_command("condition --tickets tickets --out old --backup older")
+      == CommandResult { stdout: "{open_summary}the filter is unchanged\n" }
+    expect read_file("older") is none
+  })
+}
+
+test "a backup is kept if there's no earlier filter" with scenarios {
+  with_backup(() => {
+    remove_file("out")
+    expect_told("there was no earlier filter")
+    expect read_file("old") == older_filter
+  })
+}
+
+test "the backup has the earlier file's exact bytes, whatever they are" with scenarios {
+  earlier = each(
+    concat([""]),
+    concat(["not a filter"]),
+    concat(["FILTER/1 1\nstatus:in:open\n"]),
+    concat([open_filter, "\n"]),
+    concat([open_filter.trim()]),
+    concat([[0xef, 0xbb, 0xbf], open_filter]),
+    concat([[0xff, 0, 0xc3], "\r\n"]),
+  )
+
+  with_backup(() => {
+    write_file("out", earlier)
+    expect_told("moved the earlier filter to old")
+    expect read_file_bytes("old") == earlier
+  })
+}
+
+test "the backup is named as it was given, before any warnings" with scenarios {
+  with_backup(() => {
+    write_file("condition", `status in ("open", "colsed")`)
+    write_file("facts", `status in ("new", "open", "closed")`)
+    write_file("out", "not a filter")
+    expect run_command("{facts_command} --backup ./old") == CommandResult {
+      stdout: "{open_summary}moved the earlier filter to ./old\n"
+        + "warning: status is never \"colsed\"\n",
+    }
+
+    expect read_file("old") == "not a filter"
+  })
+}
+
+test "a backup changes neither the new filter nor a refusal" with scenarios {
+  with_facts(conditions_of_each_size()[each(0..4)], desk_facts, () => {
+    without = run_command("condition --tickets tickets --facts facts --out without")
+    ran = run_command("{facts_command} --backup old")
+    if without.exit_code == 0 {
+      expect ran == CommandResult { stdout: "{without.stdout}moved the earlier filter to old\n" }
+      expect read_file("out") == read_file("without") and read_file("old") == earlier_filter
+    } else {
+      expect ran == without and read_file("out") == earlier_filter and read_file("old") is none
+    }
+  })
+}
+
+test "a backup is kept if the old reader disagrees" with scenarios {
+  with_backup(() => {
+    OldModule.matches.answer_next([true, true, false])
+    message = "nothing was saved: the old reader disagrees with the condition on T2"
+    expect_refused(3, message, backup_command)
+    expect read_file("old") == older_filter
+  })
+}
+
+test "nothing is saved if the earlier filter can't be read, or the backup written" with scenarios {
+  with_backup(() => {
+    write_file("folder/file", "")
+    expect_refused(2, "nowhere/old: no such file or folder", "{command} --backup nowhere/old")
+    expect_refused(2, "folder: it's a folder", "{command} --backup folder")
+    expect_refused(
+      2,
+      "folder: it's a folder",
+      "condition --tickets tickets --out folder --backup old",
+    )
+    expect read_file("old") == older_filter
   })
 }
