@@ -99,7 +99,7 @@ claim before saving.save(_, _, _) {
 }
 
 // Nothing else changes any file.
-claim never uses files except [io.read_text, io.is_same_file, saving.save]
+claim never uses files except [io.read_text, io.stat, io.is_same_file, io.is_within, saving.save]
 
 // Output that's buffered and then lost would make the runtime replace main's exit code. The cli
 // module prints only the help, in a run that saves nothing.
@@ -222,12 +222,13 @@ fn warning(filter: Filter, facts: Condition) -> Str {
   if is_possible { "" } else { ": no ticket can meet this condition" }
 }
 
-fn backup_line(earlier: Earlier) -> Text {
-  match earlier {
-    :ignored => ""
+// Returns the line that follows the summary's first two, if a backup was asked for.
+fn backup_line(earlier: Earlier?, backup: cli.File?) -> Text {
+  (some(outcome), some(file)) = (earlier, backup) else return ""
+  match outcome {
     :missing => "\nthere was no earlier filter"
     :unchanged => "\nthe filter is unchanged"
-    :moved(to) => "\nmoved the earlier filter to {to}"
+    :moved => "\nmoved the earlier filter to {file.text()}"
   }
 }
 
@@ -236,7 +237,7 @@ fn summary(
   facts: Condition,
   sample_count: Size,
   matched: [Text],
-  earlier: Earlier,
+  backup: Str,
 ) -> Text {
   proved require not filter.relies_on_facts() or filter.relied_on == facts
 
@@ -249,8 +250,30 @@ fn summary(
 
   "saved {rows}{reliance}{warning(filter, facts)}\n"
     + "the old reader agrees, and matches {matched.size} of {sample_count} sample tickets{ids}"
-    + backup_line(earlier)
+    + backup
     + typos.join("")
+}
+
+// Unlike `io.is_same_file`, this also knows two names for a file that isn't there yet.
+fn is_same_place(first: Path, second: Path) -> Bool {
+  if io.stat(first) is not none or io.stat(second) is not none {
+    return io.is_same_file(first, second)
+  }
+
+  // No file can be at a path that fails in these ways, which is reported if the path is used.
+  (io.is_within(first, second) and io.is_within(second, first)) catch io.Error {
+    reason: :not_folder | :invalid,
+    ..,
+  } {
+    false
+  }
+}
+
+fn is_out_or_input(path: Path, options: Options) -> Bool {
+  is_same_place(path, options.out.path())
+    or is_same_place(path, options.condition.path())
+    or is_same_place(path, options.tickets.path())
+    or (options.facts is some(file) and is_same_place(path, file.path()))
 }
 
 // Returns the summary to print.
@@ -260,6 +283,10 @@ fn run(options: Options) -> Text {
       or io.is_same_file(out, options.tickets.path())
       or (options.facts is some(file) and io.is_same_file(out, file.path())) {
     fail bad_input("--out is one of the inputs")
+  }
+
+  if options.backup is some(file) and is_out_or_input(file.path(), options) {
+    fail bad_input("--backup is --out or one of the inputs")
   }
 
   condition = read_condition(options.condition.path())
@@ -279,8 +306,8 @@ fn run(options: Options) -> Text {
     }
   }
 
-  earlier = saving.save(out, stored, options.backup)
-  summary(filter, facts, tickets.size, matched, earlier)
+  earlier = saving.save(out, stored, options.backup?.path())
+  summary(filter, facts, tickets.size, matched, backup_line(earlier, options.backup))
 }
 
 fn report(problem: Problem, message: Str) -> u8 {

@@ -584,3 +584,35 @@ test "nothing is saved if the earlier filter can't be read, or the backup writte
     expect read_file("old") == older_filter
   })
 }
+
+const backup_clash = "--backup is --out or one of the inputs"
+
+test "the backup may not be --out or an input, even one that isn't there yet" with scenarios {
+  with_backup(() => {
+    write_file("facts", "true")
+    name = each("out", "condition", "tickets", "facts")
+    if each(false, true) { remove_file(name) }
+
+    before = read_file(name)
+    expect run_command("{facts_command} --backup {each("", "./")}{name}")
+      == CommandResult { exit_code: 2, stderr: "flatten-filter: {backup_clash}\n" }
+    expect read_file(name) == before
+  })
+}
+
+test "the backup's name is checked after --out's, and before the inputs are read" with scenarios {
+  with_tool("queue is empty", () => {
+    arguments = "condition --tickets tickets --out tickets --backup condition"
+    expect_refused(2, "--out is one of the inputs", arguments)
+    expect_refused(2, backup_clash, "{command} --backup out")
+  })
+}
+
+test "a backup that couldn't be written is no mistake if it isn't needed" with scenarios {
+  with_backup(() => {
+    remove_file("out")
+    arguments = "{command} --backup {each("nowhere/old", "tickets/old", "out/old")}"
+    expect_told("there was no earlier filter", arguments)
+    expect_told("the filter is unchanged", arguments)
+  })
+}

@@ -1,15 +1,11 @@
 // Saves a filter, and puts the one that it replaces aside if that's asked for.
-import cli
 import io
 
 // What became of the filter that was at `--out`.
-pub type Earlier =
-  | ignored  // No backup was asked for.
-  | missing
-  | unchanged
-  | moved(to: Text)
+pub type Earlier = missing | unchanged | moved
 
-pub fn save(out: Path, stored: [u8], backup: cli.File?) -> Earlier {
+// Returns none if there's no `backup`.
+pub fn save(out: Path, stored: [u8], backup: Path?) -> Earlier? {
   claim before io.save(path, saved, is_durable) {
     identical(path, out) and saved == stored and is_durable
   }
@@ -17,16 +13,16 @@ pub fn save(out: Path, stored: [u8], backup: cli.File?) -> Earlier {
   claim succeeds == (io.save returned _)
   claim io.save.calls.size <= 1
 
-  earlier = if backup is some(file) { put_aside(out, stored, file) } else { Earlier.ignored }
+  earlier = backup.map(file => put_aside(out, stored, file))
   io.save(out, stored)
   earlier
 }
 
 // This copies, since a crash after a rename would leave no filter at `out`.
-fn put_aside(out: Path, stored: [u8], backup: cli.File) -> Earlier {
+fn put_aside(out: Path, stored: [u8], backup: Path) -> Earlier {
   found = io.read(out) catch io.Error { reason: :missing, .. } { return :missing }
   if found == stored { return :unchanged }
 
-  io.copy_file(out, backup.path())
-  :moved(backup.text())
+  io.copy_file(out, backup)
+  :moved
 }

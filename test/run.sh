@@ -44,3 +44,28 @@ if [ -e /dev/full ]; then
   expect_text err "the filter was saved, but the summary was lost"
   cmp expected unannounced
 fi
+
+# A backup may be in another folder, and the inputs may still be pipes.
+mkdir backups
+printf 'not a filter\377' > earlier
+cp earlier saved
+chmod 600 saved
+cat flat | expect_exit 0 "$PROGRAM" /dev/stdin --tickets tickets.csv --out saved --backup backups/./old
+expect_text out 'moved the earlier filter to backups/./old'
+cmp expected saved
+cmp earlier backups/old
+ls -l backups/old > listing
+expect_text listing '-rw-------'
+
+# It may not be --out or an input under another name.
+ln -s saved symbolic
+ln tickets.csv hard
+for name in symbolic hard backups/../flat "$PWD/saved"; do
+  expect_exit 2 "$PROGRAM" flat --tickets tickets.csv --out saved --backup "$name"
+  expect_text err 'flatten-filter: --backup is --out or one of the inputs'
+done
+
+# Nor is a filter said to have moved to a place that keeps nothing.
+cp earlier saved
+expect_exit 2 "$PROGRAM" flat --tickets tickets.csv --out saved --backup /dev/null
+cmp earlier saved
