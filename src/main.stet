@@ -257,7 +257,9 @@ fn summary(
 // Unlike `io.is_same_file`, this also knows two names for a file that isn't there yet.
 fn is_same_place(first: Path, second: Path) -> Bool {
   if io.stat(first) is not none or io.stat(second) is not none {
-    return io.is_same_file(first, second)
+    // If another run replaces both files between the looks at them, the second may get the first's
+    // inode. So it's asked twice.
+    return io.is_same_file(first, second) and io.is_same_file(second, first)
   }
 
   // No file can be at a path that fails in these ways, which is reported if the path is used.

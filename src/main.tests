@@ -1,8 +1,10 @@
 // These tests run the real main, and the real old module, on a simulated machine.
 import random
+import sim
+import tasks
 import server/scenarios {
-  CommandResult, check_all_or_nothing, check_concurrent, read_file, read_file_bytes, remove_file,
-  run_command, write_file,
+  CommandResult, check_all_or_nothing, check_concurrent, power_loss, read_file, read_file_bytes,
+  remove_file, run_command, write_file,
 }
 import ./old_module { OldModule }
 
@@ -614,5 +616,81 @@ test "a backup that couldn't be written is no mistake if it isn't needed" with s
     arguments = "{command} --backup {each("nowhere/old", "tickets/old", "out/old")}"
     expect_told("there was no earlier filter", arguments)
     expect_told("the filter is unchanged", arguments)
+  })
+}
+
+test "whatever fails, the earlier filter is in its place or in the backup" with scenarios {
+  with_backup(() => {
+    ran = simulate(() => run_command(backup_command))
+    power_loss()
+    files = (read_file("out"), read_file("old"))
+    done = (some(open_filter), some(earlier_filter))
+    if ran.exit_code == 0 { expect files == done }
+    expect files == done
+      or (files.0 == earlier_filter and (files.1 == older_filter or files.1 == earlier_filter))
+
+    // Trying again doesn't push the earlier filter out.
+    expect run_command(backup_command).exit_code == 0
+    expect (read_file("out"), read_file("old")) == done
+  })
+}
+
+test "two runs that make backups act as if one ran after the other" with scenarios {
+  with_backup(() => {
+    write_file("other", "priority > 2")
+    second =
+      "{each("condition", "other")} --tickets tickets --out out --backup {each("old", "own")}"
+    check_concurrent(backup_command, second)
+  })
+}
+
+// Each run has a backup of its own, so no version of the filter may be lost.
+test "three runs at once each put aside the filter that they replace" with scenarios {
+  with_backup(() => {
+    for run in 0..3 { write_file("condition{run}", "replies = {run}") }
+    results = simulate(only: [], () => tasks.map_index(3, run => {
+      run_command("condition{run} --tickets tickets --out out --backup old{run}")
+    }))
+
+    expect results.all(ran => ran.exit_code == 0)
+    kept = ["out", "old0", "old1", "old2"].filter_map(name => read_file(name))
+    saved = List.filled_by(3, run => "FILTER/1 1\nreplies:eq:{run}\n")
+    expect kept.sorted() == [earlier_filter] + saved
+  })
+}
+
+test "of two runs that find no earlier filter, one gives way" with scenarios {
+  with_backup(() => {
+    remove_file("out")
+    write_file("other", "priority > 2")
+    second = "other --tickets tickets --out out --backup own"
+    check_concurrent(backup_command, second, busy: ["changed"])
+  })
+}
+
+test "a filter that's saved meanwhile with no backup is put aside or left in place" with scenarios {
+  with_backup(() => {
+    write_file("other", "priority > 2")
+    other_filter = "FILTER/1 1\npriority:gt:2\n"
+    operation = each(1..=70)
+    (ran, other_ran) = sim.pause_at_file_operation(
+      operation,
+      1m,
+      () => run_command(backup_command),
+      _ => run_command("other --tickets tickets --out out"),
+    )
+
+    if operation == 70 { expect other_ran is none }  // So no operation was left out.
+
+    files = (read_file("out") else "", read_file("old") else "")
+    if ran.exit_code != 0 {
+      message = "flatten-filter: out: it has changed since it was read\n"
+      expect ran == CommandResult { exit_code: 2, stderr: message }
+      expect files == (other_filter, earlier_filter) or files == (other_filter, other_filter)
+    } else if other_ran?.exit_code == 0 {
+      expect files == (open_filter, other_filter) or files == (other_filter, earlier_filter)
+    } else {
+      expect files == (open_filter, earlier_filter)
+    }
   })
 }

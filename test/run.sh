@@ -69,3 +69,13 @@ done
 cp earlier saved
 expect_exit 2 "$PROGRAM" flat --tickets tickets.csv --out saved --backup /dev/null
 cmp earlier saved
+
+# Runs that save to one file at once take turns, so every version ends up somewhere.
+cp expected shared
+for run in 1 2 3 4 5 6 7 8; do
+  echo "replies = $run" > "condition$run"
+  "$PROGRAM" "condition$run" --tickets tickets.csv --out shared --backup "version$run" > "out$run" &
+done
+wait
+[ "$(cat out? | grep -c '^moved the earlier filter')" = 8 ]
+[ "$(cksum shared version? | cut -d ' ' -f 1 | sort -u | wc -l)" -eq 9 ]
