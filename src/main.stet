@@ -98,6 +98,21 @@ claim before saving.save(_, _, _) {
   }
 }
 
+// The backup is the one that the command line names, and has been checked against its other files.
+claim before saving.save(_, _, backup) {
+  any cli.read<Options>(_, _, _, _, _) returned options {
+    identical(backup, options.backup?.path())
+      and (backup is none or any is_out_or_input(path, checked) returned false {
+        identical(some(path), backup) and identical(checked, options)
+      })
+  }
+}
+
+// What's said of the earlier filter is what the save did with it.
+claim before backup_line(told, _) {
+  any saving.save(_, _, _) returned earlier { told == earlier }
+}
+
 // Nothing else changes any file.
 claim never uses files except [io.read_text, io.stat, io.is_same_file, io.is_within, saving.save]
 
