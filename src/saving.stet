@@ -94,9 +94,11 @@ fn lock_if_there(path: Path) -> io.File? {
       return none
     }
 
+    opened = file.stat()
+    if opened.kind is not :file { fail file.error(:not_file) }  // Reading a device may never end.
     file.lock()
 
     // The run that had the lock may have put a new file there.
-    if io.stat(path) is some(now) and now.is_same_file(file.stat()) { return file }
+    if io.stat(path) is some(now) and now.is_same_file(opened) { return file }
   }
 }

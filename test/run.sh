@@ -70,6 +70,13 @@ cp earlier saved
 expect_exit 2 "$PROGRAM" flat --tickets tickets.csv --out saved --backup /dev/null
 cmp earlier saved
 
+# A device holds no earlier filter, so it isn't read, and doesn't push a backup out.
+for device in /dev/null /dev/zero; do
+  expect_exit 2 "$PROGRAM" flat --tickets tickets.csv --out "$device" --backup backups/old
+  expect_text err "$device: it's a pipe, a socket or a device"
+  cmp earlier backups/old
+done
+
 # Runs that save to one file at once take turns, so every version ends up somewhere.
 cp expected shared
 for run in 1 2 3 4 5 6 7 8; do
