@@ -62,5 +62,10 @@
 - A warning gives a number in its plain form, so `007` is 7.
 - If the summary can't be printed after a save, that's reported, and the exit code is still 0.
 - `--out` is replaced if it exists, but may not be one of the inputs.
-- `--backup` may not be `--out` or one of the inputs, even if that file isn't there yet. That's checked
-  right after the like check on `--out`.
+- `--backup` may not be `--out` or one of the inputs, even if that file isn't there yet, though a link
+  to a missing file isn't followed for this. That's checked right after the like check on `--out`.
+- A new backup is no more widely readable than the earlier filter was. One that exists keeps its mode.
+- With `--backup`, a device or a pipe at `--out` is refused, and so is one at FILE if it's needed.
+- Runs with `--backup` that replace one filter take turns. If anything else saves to `--out` meanwhile,
+  the run leaves that filter in place, and exits with 2. Another program's write in the last instant
+  can still be missed.

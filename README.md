@@ -95,6 +95,27 @@ is three numbers. They never shorten one that a row has to leave out.
 the facts has, gets a line after the summary, such as `warning: status is never "colsed"`. The filter
 is still saved. And `no ticket can meet this condition` means that none meets both it and the facts.
 
+## Backups
+`--backup FILE` moves the filter that's at `--out` to FILE, and the new one takes its place. FILE gets
+the earlier file's exact bytes, even if the old reader can't load them, and is replaced if it exists.
+
+    $ printf 'FILTER/1 1\nstatus:eq:open\n' > tmp/urgent.filter
+    $ tmp/flatten-filter example/urgent.txt --tickets example/tickets.csv --out tmp/urgent.filter --backup tmp/urgent.old
+    saved 4 rows
+    the old reader agrees, and matches 2 of 4 sample tickets: T2, T3
+    moved the earlier filter to tmp/urgent.old
+
+**To go back,** copy the backup over the filter:
+
+    $ cp tmp/urgent.old tmp/urgent.filter
+
+The third line may instead be `there was no earlier filter`, or `the filter is unchanged` if the earlier
+file has the very bytes of the new one. FILE is then neither made nor changed, so saving the same
+filter again doesn't push out its backup. FILE may not be `--out` or one of the inputs.
+
+The earlier filter stays at `--out` until FILE has been written. If the save then fails, or there's a
+crash, both files may hold it, and it's safe to run the command again.
+
 ## When a filter is refused
 After either refusal, try giving [facts](#facts). Saying which fields are never blank often saves most
 of the rows.
@@ -131,9 +152,10 @@ the facts. The proofs don't show that a run ends, or that it never panics.
    and values as they were written, in order.
 4. Nothing is saved until the old reader has been given those very bytes and every sample, with each
    field as it was read, and its answer for each is the condition's.
-5. The only change to any file is one save to `--out`, which a refusal or a mistake never begins.
-   Once the inputs are read and the facts checked, only the filter's size or the old reader can stop
-   it. Apart from `--help`, the exit code is 0 just when that save succeeded.
+5. The only changes to any file are one save to `--out` and, before it, any copy to `--backup`. A
+   refusal or a mistake begins neither. Once the inputs are read and the facts checked, only the
+   filter's size or the old reader can keep saving from beginning. Apart from `--help`, the exit code
+   is 0 just when the save to `--out` succeeded.
 6. A flattened filter has no impossible or redundant row. A filter is refused for its size only if
    one set of rows for it had more than 8 once those had gone, or if it selects nine tickets of
    which the merging code can put no two in one row. Both are judged on the tickets that meet the
@@ -155,6 +177,14 @@ Rule 9 is only tested.
     That the rows name no new text is only tested.
 14. The values that are picked for a warning are just those that no ticket meeting the facts has.
     Printing each once, in order, is only tested.
+15. The earlier filter is reported as moved just when a durable copy from `--out` to FILE succeeded, and
+    the new one was then saved. With `--backup`, a different filter is never replaced without that copy.
+    That the copy is exact, and the wording of the line, are only tested.
+16. With or without `--backup`, the bytes that are written to `--out` are the writer's for the filter
+    that was made from the condition and the facts alone.
+17. FILE is written only if the earlier file was read and differs from the new one, and never in a run
+    that reports no earlier filter or an unchanged one. The check that it isn't `--out` or an input
+    has passed first. That the check knows a file by its other names is only tested.
 
 It's also proved that the search that spells ranges out begins only after the first has failed.
 
@@ -176,7 +206,9 @@ It's also proved that the search that spells ranges out begins only after the fi
 - Rule 9, and that only short stretches are spelled out. Generated ranges on both sides of 31 numbers
   are written with either kind of bound. Overlapping ones are compared with the exact count, with 5
   in the place of 31, and so are ranges that facts cut into.
-- That a kill, a power cut or a failing disk leaves the earlier file or the whole new one.
+- That a kill, a power cut or a failing disk leaves the earlier file or the whole new one, and that
+  with `--backup` the earlier one is then at `--out` or in FILE.
+- That runs that make backups of one filter take turns, and that they notice a save by another run.
 
 A condition of a few dozen terms usually takes under a second, even if it lists a thousand names.
 One with a few hundred alternatives that are all different can take several seconds, and one with
@@ -188,4 +220,5 @@ are long. Facts that list 20,000 names add about a second, and that grows with t
 syntax.stet parses a condition, whose meaning is in conditions.stet. flatten.stet proposes rows,
 with alike.stet, axis.stet and regions.stet, and filter.stet checks them with search.stet.
 writer.stet makes the bytes, whose meaning is in format.stet, and samples.stet tries them on the old
-reader, through old_module.stet. typos.stet finds the values that the facts rule out. All are in src/.
+reader, through old_module.stet. typos.stet finds the values that the facts rule out, and saving.stet
+writes the filter and its backup. All are in src/.
