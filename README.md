@@ -114,7 +114,8 @@ file has the very bytes of the new one. FILE is then neither made nor changed, s
 filter again doesn't push out its backup. FILE may not be `--out` or one of the inputs.
 
 The earlier filter stays at `--out` until FILE has been written. If the save then fails, or there's a
-crash, both files may hold it, and it's safe to run the command again.
+crash, both files may hold it, and what FILE held before is then gone. It's safe to run the command
+again.
 
 ## When a filter is refused
 After either refusal, try giving [facts](#facts). Saying which fields are never blank often saves most
@@ -152,39 +153,39 @@ the facts. The proofs don't show that a run ends, or that it never panics.
    and values as they were written, in order.
 4. Nothing is saved until the old reader has been given those very bytes and every sample, with each
    field as it was read, and its answer for each is the condition's.
-5. The only changes to any file are one save to `--out` and, before it, any copy to `--backup`. A
-   refusal or a mistake begins neither. Once the inputs are read and the facts checked, only the
-   filter's size or the old reader can keep saving from beginning. Apart from `--help`, the exit code
-   is 0 just when the save to `--out` succeeded.
-6. A flattened filter has no impossible or redundant row. A filter is refused for its size only if
-   one set of rows for it had more than 8 once those had gone, or if it selects nine tickets of
-   which the merging code can put no two in one row. Both are judged on the tickets that meet the
-   facts, with short ranges spelled out, and with some names left out, as long lists are shortened first.
-7. The warning is chosen just when no possible ticket meets both the condition and the facts. Printing
-   it is only tested.
-8. A refusal is put down to too many rows only if there are those nine tickets, or if the search that
-   shares tickets out came to its end within its limit. That no 8 rows could then do is only tested.
+5. The only changes to any file are one save to `--out` and, before it, any copy to `--backup`. Neither
+   begins after a refusal or a mistake in the inputs, but a save that fails may already have replaced
+   the backup. Once the inputs have passed, only the filter's size or the old reader can keep the save
+   from being tried. Apart from `--help`, the exit code is 0 just when the save succeeded.
+6. A flattened filter has no impossible or redundant row. A filter is refused for its size only if the
+   search still had more than 8 rows after dropping those, or found nine of its tickets of which it
+   can put no two in one row. That's judged with the facts, with short ranges spelled out, and with
+   long lists of names shortened.
+7. The warning `no ticket can meet this condition` is chosen just when no possible ticket meets both
+   the condition and the facts.
+8. A filter is said to need more than 8 rows only if the search found those nine tickets, or ran out
+   of ways to share the tickets among 8 rows. That no 8 rows could then do is only tested.
 
 Rule 9 is only tested.
 
 10. The saved bytes select no ticket that the condition doesn't, whether or not it meets the facts.
     This rests on the same check as 1.
 11. A filter is marked as relying on the facts only if it was refused without them. Any other has the
-    bytes that were made without them. Printing that mark is only tested.
+    bytes that were made without them.
 12. Facts that can be read are refused just when no ticket can meet them or a sample breaks them, and
-    nothing is saved until they've passed. The messages and their order are only tested.
+    nothing is saved until they've passed.
 13. Each row of a filter that relies on the facts is the only one for some ticket that meets them.
     That the rows name no new text is only tested.
-14. The values that are picked for a warning are just those that no ticket meeting the facts has.
-    Printing each once, in order, is only tested.
-15. The earlier filter is reported as moved just when a durable copy from `--out` to FILE succeeded, and
-    the new one was then saved. With `--backup`, a different filter is never replaced without that copy.
-    That the copy is exact, and the wording of the line, are only tested.
+14. Of the values in the condition's `=`, `!=`, `in` and `not in`, just those that no ticket meeting
+    the facts has are picked for a warning.
+15. The earlier filter is reported as moved just when it was copied from `--out` to FILE, and the new
+    one was then saved. With `--backup`, a different filter that the run finds at `--out` is never
+    replaced without that copy. That the copy is exact is only tested. A filter that another program
+    writes to `--out` just before the save can be lost.
 16. With or without `--backup`, the bytes that are written to `--out` are the writer's for the filter
     that was made from the condition and the facts alone.
-17. FILE is written only if the earlier file was read and differs from the new one, and never in a run
-    that reports no earlier filter or an unchanged one. The check that it isn't `--out` or an input
-    has passed first. That the check knows a file by its other names is only tested.
+17. No copy to FILE is made in a run that reports no earlier filter or an unchanged one. But if `--out`
+    is a link to a FILE that isn't there yet, or the reverse, the new filter shows up in FILE.
 
 It's also proved that the search that spells ranges out begins only after the first has failed.
 
@@ -194,6 +195,8 @@ It's also proved that the search that spells ranges out begins only after the fi
 - Each term suits its field, so that no text is stored where it would be read as a number.
 
 **Only tested**
+- All that's printed. The proofs show which outcome or warning is chosen, and not its wording or order.
+- That `--out` is refused if it's an input, and `--backup` if it's `--out` or an input.
 - Parsing conditions and CSV, the glue that carries values into Python, and the old module itself.
   The comparison on samples can't catch a misread condition, since both sides start from it.
 - That src/format.stet is true to the old reader. The two are compared on every check of every field.
